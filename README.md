@@ -1,0 +1,3 @@
+# attendants
+
+Chooses posts from which volunteers see the whole floor of a gallery. See SPEC.md.

@@ -1,0 +1,42 @@
+// Exact geometry in the plane. Nothing here rounds.
+
+// This is 100 km. It keeps every product of coordinates well inside an i128.
+pub const max_coordinate = 10_000_000
+
+pub type Coordinate = Int where -max_coordinate <= it <= max_coordinate
+
+// A point in whole centimeters. The y axis points up.
+pub data Point { x: Coordinate, y: Coordinate }
+
+pub Point is Shown {
+  fn text(self) -> Text { "({@x}, {@y})" }
+}
+
+pub fn point(x: Coordinate, y: Coordinate) -> Point { Point { x, y } }
+
+pub data Segment { from: Point, to: Point }
+
+// Returns twice the area of the triangle. It's positive if `c` is left of the line from `a` to `b`.
+pub fn orientation(a: Point, b: Point, c: Point) -> Int {
+  (b.x - a.x) * (c.y - a.y) - (b.y - a.y) * (c.x - a.x)
+}
+
+pub fn Segment.has(self, p: Point) -> Bool {
+  min(@from.x, @to.x) <= p.x <= max(@from.x, @to.x)
+    and min(@from.y, @to.y) <= p.y <= max(@from.y, @to.y)
+    and orientation(@from, @to, p) == 0
+}
+
+// Whether the other segment's ends are strictly on opposite sides of this one's line.
+fn Segment.splits(self, other: Segment) -> Bool {
+  orientation(@from, @to, other.from).sign() * orientation(@from, @to, other.to).sign() < 0
+}
+
+// Whether the two share any point, even an end.
+pub fn Segment.touches(self, other: Segment) -> Bool {
+  (@splits(other) and other.splits(self))
+    or @has(other.from)
+    or @has(other.to)
+    or other.has(@from)
+    or other.has(@to)
+}

@@ -1,0 +1,62 @@
+import ./plane { point }
+
+fn refusal(text: Str) -> Text {
+  _ = parse(text) catch e { return "{e}" }
+  "accepted"
+}
+
+test "reads spaces, commas, signs, comments and Windows files" {
+  room = parse("\u{feff}# A hall\r\n0 0\r\n\r\n  +400 ,0  # the door\r\n-5\t300\r\n")
+  expect room.corners == [point(0, 0), point(400, 0), point(-5, 300)]
+  expect room.area() == 60_000.0
+}
+
+test "turns a clockwise outline round, and drops a closing corner" {
+  expect parse("0 0\n0 3\n4 3\n4 0\n0 0").corners
+    == [point(0, 0), point(4, 0), point(4, 3), point(0, 3)]
+}
+
+test "keeps a corner in the middle of a straight wall" {
+  expect parse("0 0\n2 0\n4 0\n0 3").corners.size == 4
+}
+
+test "refuses a line that isn't two whole numbers" {
+  line = each("1", "1 2 3", "1.5 2", "1,5 2,5", "a b", "1,", "1,,2", "- 2", "-+1 2", "1e3 2")
+  expect refusal("0 0\n{line}\n5 5")
+    == "line 2: expected x and y in whole centimeters, such as 250 400"
+}
+
+test "takes corners up to the limit, and none beyond it" {
+  expect parse("-10000000 -10000000\n10000000 -10000000\n0 10000000").area() == 2e14
+  line = each("10000001 0", "0 -10000001", "99999999999999999999 0")
+  expect refusal("0 0\n5 5\n{line}") == "line 3: a corner can't be beyond 10,000,000 cm"
+}
+
+test "refuses too few corners" {
+  expect refusal(each("", "0 0", "0 0\n0 0", "0 0\n1 1\n0 0")) == "a room needs at least 3 corners"
+}
+
+test "refuses a corner that's listed twice" {
+  expect refusal("0 0\n4 0\n4 0\n0 3") == "the corner (4, 0) is listed twice"
+  expect refusal("0 0\n4 0\n2 2\n4 4\n0 4\n2 2") == "the corner (2, 2) is listed twice"
+}
+
+test "refuses walls that cross, touch or fold back" {
+  expect refusal("0 0\n4 4\n4 0\n0 4")
+    == "the wall from (0, 0) to (4, 4) runs into the wall from (4, 0) to (0, 4)"
+  expect refusal("0 0\n4 0\n4 4\n2 0\n0 4")
+    == "the wall from (0, 0) to (4, 0) runs into the wall from (4, 4) to (2, 0)"
+  expect refusal("0 0\n4 0\n2 0\n2 3")
+    == "the wall from (0, 0) to (4, 0) runs into the wall from (4, 0) to (2, 0)"
+  expect refusal("0 0\n1 1\n2 2")
+    == "the wall from (0, 0) to (1, 1) runs into the wall from (2, 2) to (0, 0)"
+}
+
+type Small = Int where 0 <= it <= 4
+
+test "any outline is refused, or else has some floor on its left" (outline: List<(Small, Small)>) {
+  room = Room.new(outline.map(((x, y)) => point(x, y))) catch _ { return }
+  expect room.area() > 0.0
+}
+
+test "no text crashes the reader" (text: Text) { expect not refusal(text).is_empty() }
