@@ -1,6 +1,7 @@
 import cli
 import io
 import system
+import ./mesh { Mesh }
 import ./room
 
 // Chooses posts from which volunteers see the whole floor of a gallery.
@@ -24,5 +25,7 @@ fn main() -> u8 {
   input = read_input(options.outline) catch e { return report_error(2, "{e}") }
   gallery = room.parse(input.utf8_lossy()) catch e { return report_error(1, "{e}") }
   Console.print("The room has {gallery.corners.size} corners.")
+  mesh = Mesh(gallery)
+  for post in mesh.corners_colored(mesh.rarest_color()) { Console.print("Post at {post}") }
   0
 }

@@ -9,7 +9,8 @@ fn with_tool(scene: fn()) {
 
 test "reads a file or standard input" with scenarios {
   with_tool(() => {
-    expect run_command("ell.txt") == CommandResult { stdout: "The room has 6 corners.\n" }
+    expect run_command("ell.txt")
+      == CommandResult { stdout: "The room has 6 corners.\nPost at (200, 200)\n" }
     expect run_command("", input: ell) == run_command("ell.txt")
   })
 }
