@@ -1,0 +1,144 @@
+// Convex pieces of floor, and exact ways to cut them.
+//
+// A cell is stored as its edges and not its vertices. Every edge lies on a line through two whole
+// points, so the numbers never grow, however often a cell is cut.
+import ./plane { Point, max_coordinate }
+
+type Slope = Int where -2 * max_coordinate <= it <= 2 * max_coordinate
+
+type Offset = Int
+  where -2 * max_coordinate * max_coordinate <= it <= 2 * max_coordinate * max_coordinate
+
+// The side of a line where `a * x + b * y + c` is positive.
+pub data HalfPlane { a: Slope, b: Slope, c: Offset } where a != 0 or b != 0
+
+pub fn left_of(from: Point, to: Point) -> HalfPlane {
+  require from != to
+
+  HalfPlane { a: from.y - to.y, b: to.x - from.x, c: from.x * to.y - from.y * to.x }
+}
+
+pub fn HalfPlane.flipped(self) -> HalfPlane { HalfPlane { a: -@a, b: -@b, c: -@c } }
+
+// This is positive inside the half-plane, and 0 on its line.
+pub fn HalfPlane.height(self, p: Point) -> Int { @a * p.x + @b * p.y + @c }
+
+// This is positive if `g` is turned counterclockwise from `f`.
+fn turn(f: HalfPlane, g: HalfPlane) -> Int { f.a * g.b - f.b * g.a }
+
+// Returns the height in `h` of the point where the lines of `f` and `g` meet, times `turn(f, g)`.
+fn depth(f: HalfPlane, g: HalfPlane, h: HalfPlane) -> i128 {
+  i128(f.c) * turn(g, h) + i128(g.c) * turn(h, f) + i128(h.c) * turn(f, g)
+}
+
+// Whether no part of the angle between `f` and `g` is higher in `h` than its vertex.
+fn peaks_at(f: HalfPlane, g: HalfPlane, h: HalfPlane) -> Bool {
+  turn(f, g) > 0 and turn(g, h) >= 0 and turn(h, f) >= 0
+}
+
+// A convex polygon with some area. Its edges go counterclockwise, and vertex `i` ends edge `i`.
+pub data Cell { edges: List<HalfPlane> }
+
+pub fn triangle(points: [Point; 3]) -> Cell {
+  [a, b, c] = points
+  Cell { edges: [left_of(a, b), left_of(b, c), left_of(c, a)] }
+}
+
+fn Cell.next_edge(self, i: Int) -> HalfPlane {
+  @edges[if i + 1 == @edges.size { 0 } else { i + 1 }]
+}
+
+// Whether the cell has no area inside `h`. It may touch the line.
+pub fn Cell.misses(self, h: HalfPlane) -> Bool {
+  for i, edge in @edges {
+    next = @next_edge(i)
+    if peaks_at(edge, next, h) and depth(edge, next, h) <= 0 { return true }
+  }
+
+  false
+}
+
+pub fn Cell.is_within(self, region: [HalfPlane]) -> Bool { region.all(h => @misses(h.flipped())) }
+
+// Returns the part of the cell that's inside `h`, if that has any area.
+pub fn Cell.clip(self, h: HalfPlane) -> Cell? {
+  if @misses(h) { return none }
+  if @misses(h.flipped()) { return self }
+
+  var edges = List<HalfPlane>()
+  var starts_inside = depth(@edges[@edges.size - 1], @edges[0], h) > 0
+  for i, edge in @edges {
+    ends_inside = depth(edge, @next_edge(i), h) > 0
+    if starts_inside or ends_inside { edges.push(edge) }
+    if starts_inside and not ends_inside { edges.push(h) }
+    starts_inside = ends_inside
+  }
+
+  Cell { edges }
+}
+
+// Returns the part of the cell that's inside all of the half-planes, if that has any area.
+pub fn Cell.intersect(self, region: [HalfPlane]) -> Cell? {
+  var common = self
+  for h in region { common = try common.clip(h) }
+  common
+}
+
+// Returns what's left of the cells without the region that's inside all of the half-planes.
+pub fn subtract(take cells: List<Cell>, region: [HalfPlane]) -> List<Cell> {
+  var left = List<Cell>()
+  for cell in take cells {
+    if region.any(h => cell.misses(h)) { left.push(cell) } else { left.append(cell.carve(region)) }
+  }
+
+  left
+}
+
+fn Cell.carve(self, region: [HalfPlane]) -> List<Cell> {
+  var pieces = List<Cell>(), rest = self
+  for h in region {
+    if rest.clip(h.flipped()) is some(piece) { pieces.push(piece) }
+    rest = rest.clip(h) else return pieces
+  }
+
+  pieces
+}
+
+// The point (x / w, y / w), which needn't be on a whole centimeter.
+pub data Spot { x: i128, y: i128, w: i128 } where w > 0
+
+pub fn Cell.vertices(self) -> List<Spot> {
+  List.filled_by(@edges.size, i => {
+    (f, g) = (@edges[i], @next_edge(i))
+    Spot {
+      x: i128(f.b) * g.c - i128(g.b) * f.c,
+      y: i128(g.a) * f.c - i128(f.a) * g.c,
+      w: turn(f, g),
+    }
+  })
+}
+
+// A point in floats. These are for drawing, measuring and guessing, and never decide what's seen.
+pub data Rough { x: F64, y: F64 }
+
+pub fn Spot.rough(self) -> Rough { Rough { x: F64(@x) / F64(@w), y: F64(@y) / F64(@w) } }
+
+pub fn Cell.outline(self) -> List<Rough> { @vertices().map(vertex => vertex.rough()) }
+
+// Returns roughly the area in square centimeters.
+pub fn Cell.area(self) -> F64 {
+  outline = @outline()
+  var double_area = 0.0
+  for i in 2..outline.size {
+    (a, b, c) = (outline[0], outline[i - 1], outline[i])
+    double_area += (b.x - a.x) * (c.y - a.y) - (b.y - a.y) * (c.x - a.x)
+  }
+
+  double_area / 2.0
+}
+
+pub fn total_area(cells: [Cell]) -> F64 {
+  var total = 0.0
+  for cell in cells { total += cell.area() }
+  total
+}
