@@ -1,0 +1,75 @@
+// A slow and plain account of sight, which shares no geometry with the program.
+import ./cells { Cell }
+import ./plane { Point }
+import ./room { Room }
+
+// The point (x / w, y / w).
+pub data Probe { x: i128, y: i128, w: i128 }
+
+pub fn probe_at(p: Point) -> Probe { Probe { x: p.x, y: p.y, w: 1 } }
+
+// Whether the line from the eye to the target, moved a hair to one side, stays inside the room.
+pub fn sees(room: Room, eye: Point, target: Probe) -> Bool {
+  is_open(room, eye, target, 1) or is_open(room, eye, target, -1)
+}
+
+fn is_open(room: Room, eye: Point, target: Probe, side: i128) -> Bool {
+  (dx, dy) = (target.x - target.w * eye.x, target.y - target.w * eye.y)
+  if dx == 0 and dy == 0 { return true }
+
+  var walls_ahead = 0
+  for i, a in room.corners {
+    b = room.corners[(i + 1) % room.corners.size]
+    a_is_aside = side * (dx * (a.y - eye.y) - dy * (a.x - eye.x)) > 0
+    b_is_aside = side * (dx * (b.y - eye.y) - dy * (b.x - eye.x)) > 0
+    if a_is_aside == b_is_aside { continue }
+
+    // The line meets the wall at eye + (reach / step) * (target - eye).
+    reach = target.w * ((a.x - eye.x) * (b.y - a.y) - (a.y - eye.y) * (b.x - a.x))
+    step = dx * (b.y - a.y) - dy * (b.x - a.x)
+    if reach * step.sign() >= step.abs() {
+      walls_ahead += 1
+    } else if reach * step.sign() > 0 {
+      return false
+    }
+  }
+
+  walls_ahead % 2 == 1
+}
+
+pub fn is_in_room(room: Room, target: Probe) -> Bool {
+  room.corners.any(corner => {
+    (target.x != target.w * corner.x or target.y != target.w * corner.y)
+      and sees(room, corner, target)
+  })
+}
+
+// The corners, the middle of each wall, and a grid over the room.
+pub fn probes(room: Room) -> List<Probe> {
+  var all = room.corners.map(corner => probe_at(corner))
+  for wall in room.walls() {
+    all.push(Probe { x: wall.from.x + wall.to.x, y: wall.from.y + wall.to.y, w: 2 })
+  }
+
+  xs = room.corners.map(corner => corner.x).sorted()
+  ys = room.corners.map(corner => corner.y).sorted()
+  for i in 0..=16 {
+    for j in 0..=16 {
+      x = xs[0] * (16 - i) + xs[xs.size - 1] * i
+      y = ys[0] * (16 - j) + ys[ys.size - 1] * j
+      all.push(Probe { x, y, w: 16 })
+    }
+  }
+
+  all
+}
+
+// Whether the target is in one of the cells, or on the edge of one.
+pub fn touches(cells: [Cell], target: Probe) -> Bool {
+  cells.any(cell => cell.edges.all(h => target.x * h.a + target.y * h.b + target.w * h.c >= 0))
+}
+
+// Whether the target is in one of the cells, and not on its edge.
+pub fn is_inside(cells: [Cell], target: Probe) -> Bool {
+  cells.any(cell => cell.edges.all(h => target.x * h.a + target.y * h.b + target.w * h.c > 0))
+}

@@ -1,0 +1,43 @@
+import ./cells { total_area }
+import ./model { probe_at, probes }
+import ./plane { point }
+import ./samples { Sample, ell, room_of }
+
+test "the inner corner of an L sees all of it, and the end of an arm doesn't" {
+  mesh = Mesh(ell())
+  expect view_from(mesh, point(200, 200)).map(view => total_area(view.fan)) == 180_000.0
+  expect view_from(mesh, point(600, 0)).map(view => total_area(view.fan)) == 130_000.0
+}
+
+test "there's no view from outside" { expect view_from(Mesh(ell()), point(201, 201)) is none }
+
+test "sight doesn't squeeze between corners on opposite sides" {
+  zigzag = room_of([(0, 0), (4, 0), (4, 2), (9, 2), (9, 4), (3, 4), (3, 2), (0, 2)])
+  view = view_from(Mesh(zigzag), point(0, 2)) else panic("a corner is inside")
+  expect view.corners.map(i => zigzag.corners[i]).has(point(3, 2))
+  expect not view.corners.map(i => zigzag.corners[i]).has(point(9, 2))
+}
+
+test "a view has exactly the points that the model sees" (sample: Sample, choice: u16) {
+  mesh = Mesh(sample.room())
+  targets = probes(mesh.room)
+  near = targets[Int(choice) % targets.size]
+  eye = point(Int(near.x / near.w), Int(near.y / near.w))
+  view = view_from(mesh, eye) else {
+    expect not model.is_in_room(mesh.room, probe_at(eye))
+    return
+  }
+
+  patches = view.glimpses.map(glimpse => glimpse.floor(mesh))
+  for target in targets {
+    is_seen = model.sees(mesh.room, eye, target)
+    expect model.touches(view.fan, target) == is_seen
+    expect model.touches(patches, target) == is_seen
+  }
+
+  for i, corner in mesh.room.corners {
+    expect view.corners.has(i) == model.sees(mesh.room, eye, probe_at(corner))
+  }
+
+  expect Set.of(view.glimpses.map(glimpse => glimpse.triangle)).size == view.glimpses.size
+}
