@@ -1,6 +1,7 @@
 import cli
 import io
 import system
+import ./crowd { Crowd }
 import ./mesh { Mesh }
 import ./room
 
@@ -26,6 +27,8 @@ fn main() -> u8 {
   gallery = room.parse(input.utf8_lossy()) catch e { return report_error(1, "{e}") }
   Console.print("The room has {gallery.corners.size} corners.")
   mesh = Mesh(gallery)
-  for post in mesh.corners_colored(mesh.rarest_color()) { Console.print("Post at {post}") }
+  var posts = Crowd(mesh, mesh.corners_colored(mesh.rarest_color()))
+  posts.drop_spares(mesh)
+  for post, _ in posts.views { Console.print("Post at {post}") }
   0
 }

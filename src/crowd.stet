@@ -1,0 +1,68 @@
+// A set of people in a room, filed by the triangles that each one sees into.
+import ./cells { Cell, HalfPlane, subtract }
+import ./mesh { Mesh }
+import ./plane { Point }
+import ./sight { View }
+
+data Watcher { eye: Point, wedge: [HalfPlane; 2] }
+
+pub type Crowd {
+  pub readonly views: Map<Point, View>,
+  watchers: List<List<Watcher>>,  // one list for each triangle
+}
+
+// A piece of floor inside one triangle.
+pub data Patch { triangle: Int, cell: Cell }
+
+// The points have to be in the room.
+pub fn Crowd.new(mesh: Mesh, eyes: [Point]) -> Crowd {
+  var crowd = Crowd { views: Map(), watchers: List.filled(mesh.triangles.size, []) }
+  for eye in eyes {
+    crowd.add(sight.view_from(mesh, eye) else panic("{eye} is outside the room"))
+  }
+
+  crowd
+}
+
+pub fn Crowd.add(edit self, take view: View) {
+  eye = view.eye
+  if @views.has(eye) { return }
+  for glimpse in view.glimpses {
+    @watchers[glimpse.triangle].push(Watcher { eye, wedge: glimpse.wedge })
+  }
+
+  @views[eye] = view
+}
+
+pub fn Crowd.remove(edit self, eye: Point) {
+  view = @views.swap_remove(eye) else panic("nobody stands at {eye}")
+  for glimpse in view.glimpses {
+    @watchers[glimpse.triangle].retain(watcher => watcher.eye != eye)
+  }
+}
+
+// A person's duty is the floor that nobody else sees.
+pub fn Crowd.duty(self, mesh: Mesh, eye: Point) -> List<Patch> {
+  view = @views.get(eye) else panic("nobody stands at {eye}")
+  var duty = List<Patch>()
+  for glimpse in view.glimpses {
+    var unseen: List<Cell> = [glimpse.floor(mesh)]
+    for watcher in @watchers[glimpse.triangle] {
+      if watcher.eye != eye { unseen = subtract(unseen, watcher.wedge) }
+      if unseen.is_empty() { break }
+    }
+
+    for cell in take unseen { duty.push(Patch { triangle: glimpse.triangle, cell }) }
+  }
+
+  duty
+}
+
+// Drops people who have no duty, starting with those who see least. Dropping someone can only add
+// to the others' duties, so one pass leaves nobody spare.
+pub fn Crowd.drop_spares(edit self, mesh: Mesh) {
+  by_area = @views.map((eye, view) => (cells.total_area(view.fan), eye)).sorted_by(each => each.0)
+  for (_, eye) in by_area {
+    if @duty(mesh, eye).is_empty() { @remove(eye) }
+  }
+}

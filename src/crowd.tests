@@ -1,0 +1,35 @@
+import ./model { probes }
+import ./plane { point }
+import ./samples { Sample, comb, ell }
+
+test "each end of an L has the far part of its own arm as its duty" {
+  mesh = Mesh(ell())
+  crowd = Crowd(mesh, [point(600, 0), point(0, 500)])
+  area = cells.total_area(crowd.duty(mesh, point(0, 500)).map(patch => patch.cell))
+  expect (area - 50_000.0).abs() < 1e-6
+}
+
+test "dropping spares from every corner of a comb leaves one post for each tooth" {
+  mesh = Mesh(comb(4))
+  var crowd = Crowd(mesh, mesh.room.corners)
+  crowd.drop_spares(mesh)
+  expect crowd.views.size == 4
+}
+
+test "after dropping spares, all is seen, and a duty is what just that post sees" (sample: Sample) {
+  mesh = Mesh(sample.room())
+  var crowd = Crowd(mesh, mesh.room.corners)
+  crowd.drop_spares(mesh)
+
+  posts = crowd.views.keys()
+  duties = posts.map(post => crowd.duty(mesh, post).map(patch => patch.cell))
+  expect duties.all(duty => not duty.is_empty())
+  for target in probes(mesh.room) {
+    watchers = posts.filter(post => model.sees(mesh.room, post, target))
+    expect watchers.is_empty() == not model.is_in_room(mesh.room, target)
+    for i, post in posts {
+      if watchers == [post] { expect model.touches(duties[i], target) }
+      if model.is_inside(duties[i], target) { expect watchers == [post] }
+    }
+  }
+}
