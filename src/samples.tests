@@ -23,6 +23,11 @@ pub fn comb(teeth: Int) -> Room {
   room_of(corners)
 }
 
+// From the three tips one sees every wall, but not the middle of the floor.
+pub fn pinwheel() -> Room {
+  room_of([(0, 180), (800, 300), (1104, 10), (600, 650), (696, 1060), (400, 300)])
+}
+
 pub type Shape =
   | cramped  // on a tiny grid, so that many corners line up
   | jagged

@@ -1,0 +1,74 @@
+// The final check of a plan. It goes back to the walls, and takes neither the triangles nor the
+// views on trust.
+import ./cells { Cell, left_of, subtract }
+import ./mesh { Mesh }
+import ./plane { Point, Segment, orientation }
+import ./sight { View }
+
+pub fn sees_whole_floor(mesh: Mesh, views: [View]) -> Bool {
+  walls = mesh.room.walls()
+  triangles = List.filled_by(mesh.triangles.size, i => mesh.points(i))
+  if not tiles_floor(walls, triangles) { return false }
+  if not views.all(view => view.fan.all(sector => is_in_plain_sight(walls, view.eye, sector))) {
+    return false
+  }
+
+  for i, points in triangles {
+    if not is_covered(cells.triangle(points), i, views) { return false }
+  }
+
+  true
+}
+
+// Whether the triangles' sides add up to the walls, once sides that face each other have canceled.
+fn tiles_floor(walls: [Segment], triangles: [[Point; 3]]) -> Bool {
+  var border = copy walls
+  for points in triangles {
+    [a, b, c] = points
+    if orientation(a, b, c) <= 0 { return false }
+    take_side(edit border, a, b)
+    take_side(edit border, b, c)
+    take_side(edit border, c, a)
+  }
+
+  border.is_empty()
+}
+
+fn take_side(edit border: List<Segment>, from: Point, to: Point) {
+  if border.find(Segment { from, to }) is some(at) {
+    _ = border.remove(at)
+  } else {
+    border.push(Segment { from: to, to: from })
+  }
+}
+
+// Whether the eye is in the sector or on its edge, and no wall comes between it and the rest.
+fn is_in_plain_sight(walls: [Segment], eye: Point, sector: Cell) -> Bool {
+  sector.edges.all(edge => edge.height(eye) >= 0)
+    and walls.all(wall => stays_clear(wall, eye, sector))
+}
+
+// Either one of the sector's edges or the wall's own line has to separate the two.
+fn stays_clear(wall: Segment, eye: Point, sector: Cell) -> Bool {
+  if sector.edges.any(edge => edge.height(wall.from) <= 0 and edge.height(wall.to) <= 0) {
+    return true
+  }
+
+  front = left_of(wall.from, wall.to)
+  (front.height(eye) >= 0 and sector.misses(front.flipped()))
+    or (front.height(eye) <= 0 and sector.misses(front))
+}
+
+// The triangle's number only serves to skip the views that don't reach it.
+fn is_covered(floor: Cell, triangle: Int, views: [View]) -> Bool {
+  var unseen: List<Cell> = [floor]
+  for view in views {
+    if not view.glimpses.any(glimpse => glimpse.triangle == triangle) { continue }
+    for sector in view.fan {
+      unseen = subtract(unseen, sector.edges)
+      if unseen.is_empty() { return true }
+    }
+  }
+
+  false
+}
