@@ -1,6 +1,6 @@
 // The final check of a plan. It goes back to the walls, and takes neither the triangles nor the
 // views on trust.
-import ./cells { Cell, left_of, subtract }
+import ./cells { Cell, Spot, left_of, subtract }
 import ./mesh { Mesh }
 import ./plane { Point, Segment, orientation }
 import ./sight { View }
@@ -71,4 +71,50 @@ fn is_covered(floor: Cell, triangle: Int, views: [View]) -> Bool {
   }
 
   false
+}
+
+// Whether each post has a spot on the floor that none of the others sees.
+pub fn needs_everyone(walls: [Segment], views: [View], spots: [Spot]) -> Bool {
+  if spots.size != views.size { return false }
+  for i, spot in spots {
+    var others = views.map(view => view.eye)
+    _ = others.remove(i)
+    if not is_unseen(walls, others, spot) { return false }
+  }
+
+  true
+}
+
+// Whether the spot is on the floor, and a wall cuts right across each eye's line to it.
+pub fn is_unseen(walls: [Segment], eyes: [Point], spot: Spot) -> Bool {
+  if not is_on_floor(walls, spot) { return false }
+
+  // A few walls near the spot hide it from nearly everyone, so those that worked are tried first.
+  var screens = List<Segment>()
+  for eye in eyes {
+    if screens.any(wall => hides(wall, eye, spot)) { continue }
+    screens.push(walls.first_where(wall => hides(wall, eye, spot)) else return false)
+  }
+
+  true
+}
+
+fn hides(wall: Segment, eye: Point, spot: Spot) -> Bool {
+  if eye == wall.from or eye == wall.to { return false }
+  front = left_of(wall.from, wall.to)
+  front.side_of(spot) * front.height(eye).sign() < 0
+    and left_of(eye, wall.from).side_of(spot) * left_of(eye, wall.to).side_of(spot) < 0
+}
+
+// Counts the walls that cross a ray going right from the spot: 1 for upward, and -1 for downward.
+fn is_on_floor(walls: [Segment], spot: Spot) -> Bool {
+  var winding = 0
+  for wall in walls {
+    side = left_of(wall.from, wall.to).side_of(spot)
+    (starts_above, ends_above) = (spot.w * wall.from.y > spot.y, spot.w * wall.to.y > spot.y)
+    if ends_above and not starts_above and side > 0 { winding += 1 }
+    if starts_above and not ends_above and side < 0 { winding -= 1 }
+  }
+
+  winding != 0
 }

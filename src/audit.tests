@@ -67,3 +67,12 @@ test "the corners of each color pass, and fail without a post that has a duty" (
     expect passes(mesh.room, posts[1..]) == not has_duty
   }
 }
+
+test "a lone spot has to be on the floor, and out of the others' sight" {
+  walls = ell().walls()
+  expect is_unseen(walls, [point(0, 500)], Spot { x: 335, y: 1, w: 1 })
+  expect not is_unseen(walls, [point(0, 500)], Spot { x: 332, y: 1, w: 1 })
+  expect not is_unseen(walls, [point(0, 500)], Spot { x: 300, y: 50, w: 1 })  // It grazes a corner.
+  expect not is_unseen(walls, [point(0, 500)], Spot { x: 500, y: 300, w: 1 })
+  expect not is_unseen(walls, [point(0, 500), point(0, 0)], Spot { x: 335, y: 1, w: 1 })
+}

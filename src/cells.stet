@@ -107,6 +107,28 @@ fn Cell.carve(self, region: [HalfPlane]) -> List<Cell> {
 // The point (x / w, y / w), which needn't be on a whole centimeter.
 pub data Spot { x: i128, y: i128, w: i128 } where w > 0
 
+// A spot prints exactly: as decimals if `w` is a power of ten, and otherwise as fractions.
+pub Spot is Shown {
+  fn text(self) -> Text { "({fraction_text(@x, @w)}, {fraction_text(@y, @w)})" }
+}
+
+fn fraction_text(numerator: i128, denominator: i128) -> Text {
+  if denominator == 1 { return "{numerator}" }
+  if "{denominator}".trim_chars("0") != "1" { return "{numerator}/{denominator}" }
+
+  sign = if numerator < 0 { "-" } else { "" }
+  decimals = "{numerator.abs() % denominator}".pad_start("{denominator}".size - 1, '0')
+  "{sign}{numerator.abs() / denominator}.{decimals}"
+}
+
+// Returns 1 if the spot is inside the half-plane, 0 if it's on the line, and -1 if it's outside.
+pub fn HalfPlane.side_of(self, spot: Spot) -> Int {
+  Int((spot.x * @a + spot.y * @b + spot.w * @c).sign())
+}
+
+// Whether the spot is in the cell, and not on its edge.
+pub fn Cell.surrounds(self, spot: Spot) -> Bool { @edges.all(edge => edge.side_of(spot) > 0) }
+
 pub fn Cell.vertices(self) -> List<Spot> {
   List.filled_by(@edges.size, i => {
     (f, g) = (@edges[i], @next_edge(i))
@@ -124,6 +146,13 @@ pub data Rough { x: F64, y: F64 }
 pub fn Spot.rough(self) -> Rough { Rough { x: F64(@x) / F64(@w), y: F64(@y) / F64(@w) } }
 
 pub fn Cell.outline(self) -> List<Rough> { @vertices().map(vertex => vertex.rough()) }
+
+// Returns roughly the average of the vertices.
+pub fn Cell.middle(self) -> Rough {
+  var x = 0.0, y = 0.0
+  for vertex in @outline() { (x, y) = (x + vertex.x, y + vertex.y) }
+  Rough { x: x / F64(@edges.size), y: y / F64(@edges.size) }
+}
 
 // Returns roughly the area in square centimeters.
 pub fn Cell.area(self) -> F64 {

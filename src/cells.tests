@@ -53,3 +53,9 @@ test "subtracting leaves each point outside the regions in exactly one cell" (
     }
   }
 }
+
+test "a spot prints exactly" {
+  expect "{Spot { x: -7, y: 0, w: 1 }}" == "(-7, 0)"
+  expect "{Spot { x: -7, y: 1205, w: 100 }}" == "(-0.07, 12.05)"
+  expect "{Spot { x: -7, y: 2, w: 110 }}" == "(-7/110, 2/110)"
+}

@@ -1,8 +1,8 @@
 import cli
 import io
 import system
-import ./crowd { Crowd }
-import ./mesh { Mesh }
+import ./plan { Plan }
+import ./report { report }
 import ./room
 
 // Chooses posts from which volunteers see the whole floor of a gallery.
@@ -25,10 +25,9 @@ fn main() -> u8 {
   options = cli.read<Options>("attendants") catch e { return cli.report(e) }
   input = read_input(options.outline) catch e { return report_error(2, "{e}") }
   gallery = room.parse(input.utf8_lossy()) catch e { return report_error(1, "{e}") }
-  Console.print("The room has {gallery.corners.size} corners.")
-  mesh = Mesh(gallery)
-  var posts = Crowd(mesh, mesh.corners_colored(mesh.rarest_color()))
-  posts.drop_spares(mesh)
-  for post, _ in posts.views { Console.print("Post at {post}") }
+  io.with_stdout(add => add(report(Plan(gallery)))) catch e {
+    return report_error(3, "the output is incomplete: {e}")
+  }
+
   0
 }

@@ -3,14 +3,23 @@ import server/scenarios { CommandResult, run_command }
 
 const ell = "0 0\n600 0\n600 200\n200 200\n200 500\n0 500\n"
 
+const ell_report = """
+  The room has 6 corners and 18.00 m² of floor.
+  Three-coloring its 4 triangles gave 1 post.
+  Dropping spare posts left 1.
+
+  Post 1 is at (200, 200), and sees 18.00 m².
+    During its break 18.00 m² goes unseen, including the spot (267, 67).
+
+  """
+
 fn with_tool(scene: fn()) {
   scenarios.run(main, autostart: false, files: [("ell.txt", ell)], scene)
 }
 
 test "reads a file or standard input" with scenarios {
   with_tool(() => {
-    expect run_command("ell.txt")
-      == CommandResult { stdout: "The room has 6 corners.\nPost at (200, 200)\n" }
+    expect run_command("ell.txt") == CommandResult { stdout: ell_report }
     expect run_command("", input: ell) == run_command("ell.txt")
   })
 }

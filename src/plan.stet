@@ -1,0 +1,48 @@
+// Makes a plan for a room, and has it audited.
+import ./audit
+import ./cells { Cell, Spot }
+import ./crowd { Crowd }
+import ./evidence
+import ./mesh { Mesh }
+import ./plane { Point }
+import ./room { Room }
+import ./sight { View }
+
+pub data Post {
+  view: View,
+  duty: List<Cell>,  // the floor that goes unseen during this post's break
+  lone_spot: Spot,   // a point of that floor
+}
+
+pub type Plan {
+  pub readonly mesh: Mesh,
+  pub readonly first_posts: List<Point>,  // the corners of the rarest color
+  pub readonly posts: List<Post>,         // from left to right
+}
+
+pub fn Plan.new(take room: Room) -> Plan {
+  mesh = Mesh(room)
+  first_posts = mesh.corners_colored(mesh.rarest_color())
+  var crowd = Crowd(mesh, first_posts)
+  crowd.drop_spares(mesh)
+
+  posts = list_posts(mesh, crowd)
+  views = posts.map(post => post.view)
+  if not audit.sees_whole_floor(mesh, views) { panic("the posts leave some floor unseen") }
+  if not audit.needs_everyone(mesh.room.walls(), views, posts.map(post => post.lone_spot)) {
+    panic("a post is spare")
+  }
+
+  Plan { mesh, first_posts, posts }
+}
+
+fn list_posts(mesh: Mesh, crowd: Crowd) -> List<Post> {
+  walls = mesh.room.walls()
+  views = crowd.views.values().sorted_by(view => (view.eye.x, view.eye.y))
+  eyes = views.map(view => view.eye)
+  views.map(view => {
+    duty = crowd.duty(mesh, view.eye).map(patch => patch.cell)
+    lone_spot = evidence.lone_spot(walls, eyes.filter(eye => eye != view.eye), duty)
+    Post { view, duty, lone_spot }
+  })
+}
