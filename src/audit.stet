@@ -118,3 +118,14 @@ fn is_on_floor(walls: [Segment], spot: Spot) -> Bool {
 
   winding != 0
 }
+
+// Whether no two of the views have a point in common.
+pub fn are_all_apart(views: [View]) -> Bool {
+  every i in 0..views.size {
+    every j in 0..i { are_apart(views[i], views[j]) }
+  }
+}
+
+pub fn are_apart(a: View, b: View) -> Bool {
+  a.fan.all(sector => b.fan.all(other => sector.is_apart_from(other)))
+}

@@ -58,6 +58,21 @@ pub fn Cell.misses(self, h: HalfPlane) -> Bool {
   false
 }
 
+// Whether the cell is outside `h`, and doesn't even touch its line.
+fn Cell.avoids(self, h: HalfPlane) -> Bool {
+  for i, edge in @edges {
+    next = @next_edge(i)
+    if peaks_at(edge, next, h) and depth(edge, next, h) < 0 { return true }
+  }
+
+  false
+}
+
+// Whether the two have no point in common, even on their edges.
+pub fn Cell.is_apart_from(self, other: Cell) -> Bool {
+  other.edges.any(edge => @avoids(edge)) or @edges.any(edge => other.avoids(edge))
+}
+
 pub fn Cell.is_within(self, region: [HalfPlane]) -> Bool { region.all(h => @misses(h.flipped())) }
 
 // Returns the part of the cell that's inside `h`, if that has any area.
@@ -144,6 +159,13 @@ pub fn Cell.vertices(self) -> List<Spot> {
 pub data Rough { x: F64, y: F64 }
 
 pub fn Spot.rough(self) -> Rough { Rough { x: F64(@x) / F64(@w), y: F64(@y) / F64(@w) } }
+
+// The point has to be within the limits of the coordinates.
+pub fn Rough.nearest_point(self) -> Point {
+  x = @x.round().to_int() else panic("a coordinate is a number")
+  y = @y.round().to_int() else panic("a coordinate is a number")
+  Point { x, y }
+}
 
 pub fn Cell.outline(self) -> List<Rough> { @vertices().map(vertex => vertex.rough()) }
 

@@ -59,3 +59,9 @@ test "a spot prints exactly" {
   expect "{Spot { x: -7, y: 1205, w: 100 }}" == "(-0.07, 12.05)"
   expect "{Spot { x: -7, y: 2, w: 110 }}" == "(-7/110, 2/110)"
 }
+
+test "cells that share just a vertex aren't apart" {
+  expect not half_square.is_apart_from(triangle([point(3, 3), point(9, 3), point(3, 9)]))
+  expect not half_square.is_apart_from(triangle([point(6, 0), point(9, 0), point(9, 9)]))
+  expect half_square.is_apart_from(triangle([point(4, 3), point(9, 3), point(3, 9)]))
+}

@@ -11,6 +11,10 @@ const ell_report = """
   Post 1 is at (200, 200), and sees 18.00 m².
     During its break 18.00 m² goes unseen, including the spot (267, 67).
 
+  Lower bound: 1, since any room needs a post.
+
+  The whole floor is seen from 1 post, and that is the minimum.
+
   """
 
 fn with_tool(scene: fn()) {

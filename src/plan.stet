@@ -1,5 +1,6 @@
 // Makes a plan for a room, and has it audited.
 import ./audit
+import ./bound
 import ./cells { Cell, Spot }
 import ./crowd { Crowd }
 import ./evidence
@@ -17,7 +18,8 @@ pub data Post {
 pub type Plan {
   pub readonly mesh: Mesh,
   pub readonly first_posts: List<Point>,  // the corners of the rarest color
-  pub readonly posts: List<Post>,         // from left to right
+  pub readonly posts: List<Post>,  // from left to right
+  pub readonly markers: List<View>,  // the views from points that each need a post of their own
 }
 
 pub fn Plan.new(take room: Room) -> Plan {
@@ -33,8 +35,15 @@ pub fn Plan.new(take room: Room) -> Plan {
     panic("a post is spare")
   }
 
-  Plan { mesh, first_posts, posts }
+  hints = posts.flat_map(post => post.duty.map(cell => cell.middle().nearest_point()))
+  markers = bound.find_markers(mesh, hints, goal: posts.size)
+  if not audit.are_all_apart(markers) { panic("one point sees two markers") }
+  if markers.size > posts.size { panic("the lower bound is above the count") }
+
+  Plan { mesh, first_posts, posts, markers }
 }
+
+pub fn Plan.is_minimum(self) -> Bool { @markers.size == @posts.size }
 
 fn list_posts(mesh: Mesh, crowd: Crowd) -> List<Post> {
   walls = mesh.room.walls()

@@ -19,7 +19,25 @@ pub fn report(plan: Plan) -> Text {
       """)
   }
 
+  text + "\n" + markers_text(plan) + "\n" + verdict(plan) + "\n"
+}
+
+fn markers_text(plan: Plan) -> Text {
+  count = plan.markers.size
+  if count == 1 { return "Lower bound: 1, since any room needs a post.\n" }
+
+  var text = "Lower bound: {count}, since nobody can see two of these markers from anywhere:\n"
+  for i, marker in plan.markers { text.add("  Marker {i + 1} is at {marker.eye}.\n") }
   text
+}
+
+pub fn verdict(plan: Plan) -> Text {
+  posts = posts_text(plan.posts.size)
+  if plan.is_minimum() {
+    return "The whole floor is seen from {posts}, and that is the minimum."
+  }
+
+  "The whole floor is seen from {posts}, with none to spare. Another plan might need fewer, but not fewer than {plan.markers.size}."
 }
 
 pub fn posts_text(count: Int) -> Text { count.with_noun("post", "posts") }

@@ -1,0 +1,117 @@
+// Looks for a lower bound on the number of posts.
+//
+// Sight goes both ways, so whoever sees a point stands in that point's view. If the views from some
+// points never meet, each of those points needs a post of its own, wherever posts may stand. Such
+// points are called markers.
+import bitset { BitSet }
+import random
+import ./audit
+import ./cells { left_of, total_area }
+import ./mesh { Mesh }
+import ./plane { Point, Segment, orientation, point }
+import ./sight { View }
+
+// The search gives up after this many passes that find no more markers.
+const patience = 30
+
+// Returns the views from as many markers as the search can find. It stops once it has `goal`.
+pub fn find_markers(mesh: Mesh, hints: [Point], goal: Int) -> List<View> {
+  eyes = Set.of(nooks(mesh.room.walls()) + hints).keys()
+  views = eyes.filter_map(eye => sight.view_from(mesh, eye))
+  var packing = Packing(mesh, views.sorted_by(view => total_area(view.fan)))
+  var order = List.filled_by(views.size, i => i), rng = random.new(0), idle_passes = 0
+  for candidate in order { packing.add_if_free(candidate) }
+
+  while packing.chosen.count() < goal and idle_passes < patience {
+    before = packing.chosen.count()
+    rng.shuffle(edit order)
+    for candidate in order { packing.swap_in(candidate) }
+    idle_passes = if packing.chosen.count() > before { 0 } else { idle_passes + 1 }
+  }
+
+  packing.chosen.list().map(i => packing.views[i]).sorted_by(view => (view.eye.x, view.eye.y))
+}
+
+// Returns points that tend to see little: the corners that point outward, and points along walls.
+fn nooks(walls: [Segment]) -> List<Point> {
+  var points = List<Point>()
+  for i, wall in walls {
+    if orientation(wall.from, wall.to, walls[(i + 1) % walls.size].to) > 0 { points.push(wall.to) }
+    for sixteenths in [1, 4, 8, 12, 15] { points.push(point_along(wall, sixteenths)) }
+  }
+
+  points
+}
+
+// Returns a whole point that's on the wall or just in front of it.
+fn point_along(wall: Segment, sixteenths: Int) -> Point {
+  x = wall.from.x * (16 - sixteenths) + wall.to.x * sixteenths
+  y = wall.from.y * (16 - sixteenths) + wall.to.y * sixteenths
+  front = left_of(wall.from, wall.to)
+  around = [x.floor_div(16), x.ceil_div(16)].flat_map(near_x => [
+    point(near_x, y.floor_div(16)),
+    point(near_x, y.ceil_div(16)),
+  ])
+  around.filter(p => front.height(p) >= 0).min_by(p => front.height(p))
+    else panic("a square around a point of the wall has a corner in front of it")
+}
+
+// A choice of views that don't meet. Views that meet are rivals, and each is its own rival.
+type Packing {
+  views: List<View>,
+  chosen: BitSet = BitSet(),
+  chosen_rivals: List<Int>,     // for each view, how many of its rivals are chosen
+  known_rivals: List<BitSet?>,  // these are worked out when a view is first chosen
+  by_corner: List<BitSet>,
+  by_triangle: List<BitSet>,
+}
+
+fn Packing.new(mesh: Mesh, take views: List<View>) -> Packing {
+  var by_corner = List.filled(mesh.room.corners.size, BitSet())
+  var by_triangle = List.filled(mesh.triangles.size, BitSet())
+  for i, view in views {
+    for corner in view.corners { by_corner[corner].add(i) }
+    for glimpse in view.glimpses { by_triangle[glimpse.triangle].add(i) }
+  }
+
+  chosen_rivals = List.filled(views.size, 0)
+  known_rivals: List<BitSet?> = List.filled(views.size, none)
+  Packing { views, chosen_rivals, known_rivals, by_corner, by_triangle }
+}
+
+fn Packing.rivals(edit self, i: Int) -> BitSet {
+  if @known_rivals[i] is some(known) { return known }
+
+  // Two views can only meet at a corner that both see, or in a triangle that both see into.
+  var rivals = BitSet(), nearby = BitSet()
+  for corner in @views[i].corners { rivals.add_all(@by_corner[corner]) }
+  for glimpse in @views[i].glimpses { nearby.add_all(@by_triangle[glimpse.triangle]) }
+  nearby.remove_all(rivals)
+  for other in nearby.iter() {
+    if not audit.are_apart(@views[i], @views[other]) { rivals.add(other) }
+  }
+
+  @known_rivals[i] = rivals
+  rivals
+}
+
+fn Packing.add_if_free(edit self, i: Int) {
+  if @chosen_rivals[i] > 0 { return }
+  @chosen.add(i)
+  rivals = @rivals(i)
+  for rival in rivals.iter() { @chosen_rivals[rival] += 1 }
+}
+
+// If just one chosen view is in this one's way, swaps the two, and fills any room that this frees.
+fn Packing.swap_in(edit self, i: Int) {
+  if @chosen.has(i) or @chosen_rivals[i] != 1 { return }
+  var in_the_way = @rivals(i)
+  in_the_way.retain_all(@chosen)
+  leaving = in_the_way.first_from(0) else panic("one rival is chosen")
+
+  @chosen.remove(leaving)
+  freed = @rivals(leaving)
+  for rival in freed.iter() { @chosen_rivals[rival] -= 1 }
+  @add_if_free(i)
+  for rival in freed.iter() { @add_if_free(rival) }
+}
