@@ -6,9 +6,9 @@
 import bitset { BitSet }
 import random
 import ./audit
-import ./cells { left_of, total_area }
+import ./cells { Rough, left_of, total_area }
 import ./mesh { Mesh }
-import ./plane { Point, Segment, orientation, point }
+import ./plane { Point, Segment, orientation }
 import ./sight { View }
 
 // The search gives up after this many passes that find no more markers.
@@ -45,14 +45,10 @@ fn nooks(walls: [Segment]) -> List<Point> {
 
 // Returns a whole point that's on the wall or just in front of it.
 fn point_along(wall: Segment, sixteenths: Int) -> Point {
-  x = wall.from.x * (16 - sixteenths) + wall.to.x * sixteenths
-  y = wall.from.y * (16 - sixteenths) + wall.to.y * sixteenths
+  x = F64(wall.from.x * (16 - sixteenths) + wall.to.x * sixteenths) / 16.0
+  y = F64(wall.from.y * (16 - sixteenths) + wall.to.y * sixteenths) / 16.0
   front = left_of(wall.from, wall.to)
-  around = [x.floor_div(16), x.ceil_div(16)].flat_map(near_x => [
-    point(near_x, y.floor_div(16)),
-    point(near_x, y.ceil_div(16)),
-  ])
-  around.filter(p => front.height(p) >= 0).min_by(p => front.height(p))
+  Rough { x, y }.points_around().filter(p => front.height(p) >= 0).min_by(p => front.height(p))
     else panic("a square around a point of the wall has a corner in front of it")
 }
 

@@ -1,4 +1,5 @@
 import ./model { probes }
+import ./plane { point }
 import ./samples { Sample, comb, ell, room_of }
 
 test "a comb has a marker in each tooth" { expect find_markers(Mesh(comb(6)), [], 99).size == 6 }

@@ -160,11 +160,26 @@ pub data Rough { x: F64, y: F64 }
 
 pub fn Spot.rough(self) -> Rough { Rough { x: F64(@x) / F64(@w), y: F64(@y) / F64(@w) } }
 
-// The point has to be within the limits of the coordinates.
-pub fn Rough.nearest_point(self) -> Point {
-  x = @x.round().to_int() else panic("a coordinate is a number")
-  y = @y.round().to_int() else panic("a coordinate is a number")
-  Point { x, y }
+// Returns the whole points at the corners of the square centimeter that holds this one.
+pub fn Rough.points_around(self) -> List<Point> {
+  var points = List<Point>()
+  for x in [@x.floor(), @x.ceil()] {
+    for y in [@y.floor(), @y.ceil()] {
+      // Rounding can put a point that's at the limit just beyond it.
+      whole_x = x.to_int(-max_coordinate, max_coordinate) else continue
+      whole_y = y.to_int(-max_coordinate, max_coordinate) else continue
+      _ = points.push_unique(Point { x: whole_x, y: whole_y })
+    }
+  }
+
+  points
+}
+
+// Returns whole points of the cell that are next to its middle or its vertices.
+pub fn Cell.whole_points(self) -> List<Point> {
+  ([@middle()] + @outline()).filter_map(rough => {
+    rough.points_around().first_where(p => @edges.all(edge => edge.height(p) >= 0))
+  })
 }
 
 pub fn Cell.outline(self) -> List<Rough> { @vertices().map(vertex => vertex.rough()) }

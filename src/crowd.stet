@@ -41,11 +41,30 @@ pub fn Crowd.remove(edit self, eye: Point) {
   }
 }
 
+pub fn Crowd.view(self, eye: Point) -> read View {
+  @views.get(eye) else panic("nobody stands at {eye}")
+}
+
+// Returns the people who each see all of the patches, of which there has to be at least one.
+pub fn Crowd.all_who_see(self, patches: [Patch]) -> List<Point> {
+  var eyes = @who_see(patches[0], _ => true)
+  for patch in patches[1..] { eyes = @who_see(patch, eye => eyes.has(eye)) }
+  eyes.keys()
+}
+
+fn Crowd.who_see(self, patch: Patch, is_eligible: fn(Point) -> Bool) -> Set<Point> {
+  var eyes = Set<Point>()
+  for watcher in @watchers[patch.triangle] {
+    if is_eligible(watcher.eye) and patch.cell.is_within(watcher.wedge) { eyes.add(watcher.eye) }
+  }
+
+  eyes
+}
+
 // A person's duty is the floor that nobody else sees.
 pub fn Crowd.duty(self, mesh: Mesh, eye: Point) -> List<Patch> {
-  view = @views.get(eye) else panic("nobody stands at {eye}")
   var duty = List<Patch>()
-  for glimpse in view.glimpses {
+  for glimpse in @view(eye).glimpses {
     var unseen: List<Cell> = [glimpse.floor(mesh)]
     for watcher in @watchers[glimpse.triangle] {
       if watcher.eye != eye { unseen = subtract(unseen, watcher.wedge) }

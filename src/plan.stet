@@ -4,6 +4,7 @@ import ./bound
 import ./cells { Cell, Spot }
 import ./crowd { Crowd }
 import ./evidence
+import ./exchange { exchange_posts }
 import ./mesh { Mesh }
 import ./plane { Point }
 import ./room { Room }
@@ -18,7 +19,8 @@ pub data Post {
 pub type Plan {
   pub readonly mesh: Mesh,
   pub readonly first_posts: List<Point>,  // the corners of the rarest color
-  pub readonly posts: List<Post>,  // from left to right
+  pub readonly count_after_drops: Int,
+  pub readonly posts: List<Post>,    // from left to right
   pub readonly markers: List<View>,  // the views from points that each need a post of their own
 }
 
@@ -27,6 +29,8 @@ pub fn Plan.new(take room: Room) -> Plan {
   first_posts = mesh.corners_colored(mesh.rarest_color())
   var crowd = Crowd(mesh, first_posts)
   crowd.drop_spares(mesh)
+  count_after_drops = crowd.views.size
+  exchange_posts(mesh, edit crowd)
 
   posts = list_posts(mesh, crowd)
   views = posts.map(post => post.view)
@@ -35,12 +39,12 @@ pub fn Plan.new(take room: Room) -> Plan {
     panic("a post is spare")
   }
 
-  hints = posts.flat_map(post => post.duty.map(cell => cell.middle().nearest_point()))
+  hints = posts.flat_map(post => post.duty.flat_map(cell => cell.whole_points()))
   markers = bound.find_markers(mesh, hints, goal: posts.size)
   if not audit.are_all_apart(markers) { panic("one point sees two markers") }
   if markers.size > posts.size { panic("the lower bound is above the count") }
 
-  Plan { mesh, first_posts, posts, markers }
+  Plan { mesh, first_posts, count_after_drops, posts, markers }
 }
 
 pub fn Plan.is_minimum(self) -> Bool { @markers.size == @posts.size }

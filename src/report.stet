@@ -7,7 +7,7 @@ pub fn report(plan: Plan) -> Text {
   var text = """
     The room has {room.corners.size} corners and {area_text(room.area())} of floor.
     Three-coloring its {plan.mesh.triangles.size.with_noun("triangle", "triangles")} gave {posts_text(plan.first_posts.size)}.
-    Dropping spare posts left {plan.posts.size}.
+    Dropping spare posts left {plan.count_after_drops}, and exchanging posts left {plan.posts.size}.
 
     """
   for i, post in plan.posts {

@@ -1,0 +1,42 @@
+import ./audit
+import ./plane { point }
+import ./samples { Sample, ell, room_of }
+
+test "two posts, of which neither is spare, are exchanged for one" {
+  mesh = Mesh(ell())
+  var posts = Crowd(mesh, [point(600, 0), point(0, 500)])
+  exchange_posts(mesh, edit posts)
+  expect posts.views.size == 1
+}
+
+test "a post leaves the corners if that saves someone" {
+  // No corner of this star sees into all five arms, but its middle does.
+  mesh = Mesh(room_of([
+    (1000, 0),
+    (81, 59),
+    (309, 951),
+    (-31, 95),
+    (-809, 588),
+    (-100, 0),
+    (-809, -588),
+    (-31, -95),
+    (309, -951),
+    (81, -59),
+  ]))
+  var posts = Crowd(mesh, mesh.room.corners)
+  posts.drop_spares(mesh)
+  expect posts.views.size == 2
+  exchange_posts(mesh, edit posts)
+  expect posts.views.size == 1
+}
+
+test "exchanges keep the floor seen, add no post and leave none spare" (sample: Sample) {
+  mesh = Mesh(sample.room())
+  var posts = Crowd(mesh, mesh.room.corners)
+  posts.drop_spares(mesh)
+  before = posts.views.size
+  exchange_posts(mesh, edit posts)
+  expect posts.views.size <= before
+  expect audit.sees_whole_floor(mesh, posts.views.values())
+  expect posts.views.all((post, _) => not posts.duty(mesh, post).is_empty())
+}

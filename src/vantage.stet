@@ -1,0 +1,51 @@
+// Lists the points that a post may be exchanged for. Any list would be safe, since each exchange is
+// checked exactly, but a good one leads to fewer posts.
+import random
+import ./cells { HalfPlane, left_of }
+import ./mesh { Mesh }
+import ./plane { Point }
+import ./sight
+
+const tries_per_triangle = 4
+
+// The part of a triangle from which one sees a corner, and faces one of the walls that meet there.
+type Outlook = [HalfPlane; 3]
+
+// Returns the room's corners, and points in each triangle where many outlooks overlap.
+pub fn vantage_points(mesh: Mesh) -> List<Point> {
+  var points = Set.of(mesh.room.corners), rng = random.new(0)
+  var outlooks = list_outlooks(mesh)
+  for triangle in 0..outlooks.size {
+    for _ in 0..tries_per_triangle {
+      rng.shuffle(edit outlooks[triangle])
+      var overlap = cells.triangle(mesh.points(triangle))
+      for outlook in outlooks[triangle] {
+        if overlap.intersect(outlook) is some(smaller) { overlap = smaller }
+      }
+
+      points.extend(overlap.whole_points())
+    }
+  }
+
+  points.keys()
+}
+
+// Returns a list for each triangle, without the outlooks that hold all of it.
+fn list_outlooks(mesh: Mesh) -> List<List<Outlook>> {
+  floors = List.filled_by(mesh.triangles.size, i => cells.triangle(mesh.points(i)))
+  var outlooks = List.filled(floors.size, List<Outlook>())
+  walls = mesh.room.walls()
+  for i, wall in walls {
+    view = sight.view_from(mesh, wall.to) else panic("a corner is in the room")
+    for facing in [wall, walls[(i + 1) % walls.size]] {
+      for glimpse in view.glimpses {
+        outlook = [left_of(facing.from, facing.to), glimpse.wedge[0], glimpse.wedge[1]]
+        if not floors[glimpse.triangle].is_within(outlook) {
+          outlooks[glimpse.triangle].push(outlook)
+        }
+      }
+    }
+  }
+
+  outlooks
+}
