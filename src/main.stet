@@ -1,6 +1,8 @@
+// attendants [OUTLINE] [--svg FILE]
 import cli
 import io
 import system
+import ./drawing { drawing }
 import ./plan { Plan }
 import ./report { report }
 import ./room
@@ -8,9 +10,10 @@ import ./room
 // Chooses posts from which volunteers see the whole floor of a gallery.
 data Options {
   outline: cli.File?,  // one corner on each line, as x and y in cm (default: standard input)
+  svg: cli.File?,      // also save the plan as pictures
 }
 
-Options is cli.Cli { outline as "OUTLINE" }
+Options is cli.Cli { outline as "OUTLINE", svg as "--svg FILE" }
 
 fn report_error(exit_code: u8, message: Str) -> u8 {
   io.report(exit_code, "attendants: {system.unquoted_line(message)}")
@@ -21,13 +24,25 @@ fn read_input(file: cli.File?) -> List<u8> {
   reader.read_all()
 }
 
+fn would_overwrite_outline(options: Options) -> Bool {
+  options.outline is some(outline)
+    and options.svg is some(svg)
+    and io.is_same_file(outline.path(), svg.path())
+}
+
+fn write_plan(plan: Plan, options: Options) {
+  if options.svg is some(svg) { io.save_or_print(svg.path(), add => add(drawing(plan))) }
+  io.with_stdout(add => add(report(plan)))
+}
+
 fn main() -> u8 {
   options = cli.read<Options>("attendants") catch e { return cli.report(e) }
   input = read_input(options.outline) catch e { return report_error(2, "{e}") }
+  is_clash = would_overwrite_outline(options) catch e { return report_error(2, "{e}") }
+  if is_clash { return report_error(2, "--svg would overwrite the outline") }
+
   gallery = room.parse(input.utf8_lossy()) catch e { return report_error(1, "{e}") }
-  io.with_stdout(add => add(report(Plan(gallery)))) catch e {
-    return report_error(3, "the output is incomplete: {e}")
-  }
+  write_plan(Plan(gallery), options) catch e { return report_error(3, "output was lost: {e}") }
 
   0
 }

@@ -1,5 +1,5 @@
 // These tests run the real main on a simulated machine.
-import server/scenarios { CommandResult, run_command }
+import server/scenarios { CommandResult, read_file, run_command }
 
 const ell = "0 0\n600 0\n600 200\n200 200\n200 500\n0 500\n"
 
@@ -34,5 +34,26 @@ test "a bad outline exits with 1, and a missing file with 2" with scenarios {
       == CommandResult { exit_code: 1, stderr: "attendants: a room needs at least 3 corners\n" }
     expect run_command("x")
       == CommandResult { exit_code: 2, stderr: "attendants: \"x\": no such file or folder\n" }
+  })
+}
+
+test "--svg saves the pictures as well" with scenarios {
+  with_tool(() => {
+    expect run_command("ell.txt --svg plan.svg") == run_command("ell.txt")
+    expect read_file("plan.svg") is some(svg) and svg.contains("Post 1 at (200, 200)")
+  })
+}
+
+test "--svg doesn't overwrite the outline" with scenarios {
+  with_tool(() => {
+    expect run_command("ell.txt --svg ./ell.txt")
+      == CommandResult { exit_code: 2, stderr: "attendants: --svg would overwrite the outline\n" }
+    expect read_file("ell.txt") == ell
+  })
+}
+
+test "pictures that can't be saved exit with 3" with scenarios {
+  with_tool(() => {
+    expect run_command("ell.txt --svg nowhere/plan.svg").exit_code == 3
   })
 }

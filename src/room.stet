@@ -104,3 +104,14 @@ pub fn Room.walls(self) -> List<Segment> { walls_of(@corners) }
 
 // Returns the floor's area in square centimeters.
 pub fn Room.area(self) -> F64 { F64(Int(signed_double_area(@corners))) / 2.0 }
+
+// Returns the lower left and upper right corners of the smallest box around the room.
+pub fn Room.bounds(self) -> (Point, Point) {
+  var low = @corners[0], high = @corners[0]
+  for corner in @corners {
+    low = Point { x: min(low.x, corner.x), y: min(low.y, corner.y) }
+    high = Point { x: max(high.x, corner.x), y: max(high.y, corner.y) }
+  }
+
+  (low, high)
+}

@@ -1,0 +1,70 @@
+import ./model
+import ./samples { Sample, comb, ell }
+
+// Returns the polygons of each path that has this fill.
+fn shapes(svg: Str, fill: Str) -> List<List<List<Rough>>> {
+  svg.split_text("<path d='").filter_map(element => {
+    (outlines, rest) = element.cut('\'')
+    if not (try rest).starts_with(" fill='{fill}'") { return none }
+    outlines.split('M').list()[1..].map(outline => outline.trim_suffix("Z").words().map(pair => {
+      [x, y] = pair.split(',').filter_map(number => number.to_float()) else panic("not a point")
+      Rough { x, y }
+    }))
+  })
+}
+
+// Coordinates are rounded to a hundredth of a pixel, so nothing is known this close to an edge.
+const rounding = 0.02
+
+fn distance(p: Rough, a: Rough, b: Rough) -> F64 {
+  (dx, dy) = (b.x - a.x, b.y - a.y)
+  along = if a == b { 0.0 } else { ((p.x - a.x) * dx + (p.y - a.y) * dy) / (dx * dx + dy * dy) }
+  (a.x + along.clamp(0.0, 1.0) * dx - p.x).hypot(a.y + along.clamp(0.0, 1.0) * dy - p.y)
+}
+
+// Returns none if the pixel is on an edge.
+fn is_painted(polygons: [List<Rough>], p: Rough) -> Bool? {
+  var crossings = 0
+  for polygon in polygons {
+    for i, a in polygon {
+      b = polygon[(i + 1) % polygon.size]
+      if distance(p, a, b) < rounding { return none }
+      if (a.y > p.y) != (b.y > p.y) and p.x < a.x + (p.y - a.y) * (b.x - a.x) / (b.y - a.y) {
+        crossings += 1
+      }
+    }
+  }
+
+  crossings % 2 == 1
+}
+
+test "the room is drawn to scale, with y going up" {
+  expect drawing(Plan(ell())).contains(
+    "id='room' d='M0.00,350.00 420.00,350.00 420.00,210.00 140.00,210.00 140.00,0.00 0.00,0.00Z'"
+  )
+}
+
+test "there's a panel for each post" {
+  svg = drawing(Plan(comb(4)))
+  expect svg.starts_with("<svg ") and svg.ends_with("</svg>\n")
+  for number in 1..=4 { expect svg.count(">Post {number} at ") == 1 }
+}
+
+test "by the model, yellow is a post's view, and red is what nobody else sees" (sample: Sample) {
+  room = sample.room()
+  plan = Plan(room)
+  (svg, frame) = (drawing(plan), Frame(room))
+  (views, duties) = (shapes(svg, seen_color), shapes(svg, unseen_color))
+  expect views.size == plan.posts.size and duties.size == plan.posts.size
+
+  for target in model.probes(room) {
+    (x, y) = (F64(target.x) / F64(target.w), F64(target.y) / F64(target.w))
+    pixel = Rough { x: (x - frame.left) * frame.scale, y: (frame.top - y) * frame.scale }
+    watchers = plan.posts.map(post => post.view.eye).filter(eye => model.sees(room, eye, target))
+    for i, post in plan.posts {
+      eye = post.view.eye
+      if is_painted(views[i], pixel) is some(is_yellow) { expect is_yellow == watchers.has(eye) }
+      if is_painted(duties[i], pixel) is some(is_red) { expect is_red == (watchers == [eye]) }
+    }
+  }
+}
