@@ -158,6 +158,8 @@ pub fn Cell.vertices(self) -> List<Spot> {
 // A point in floats. These are for drawing, measuring and guessing, and never decide what's seen.
 pub data Rough { x: F64, y: F64 }
 
+pub fn rough(p: Point) -> Rough { Rough { x: F64(p.x), y: F64(p.y) } }
+
 pub fn Spot.rough(self) -> Rough { Rough { x: F64(@x) / F64(@w), y: F64(@y) / F64(@w) } }
 
 // Returns the whole points at the corners of the square centimeter that holds this one.
@@ -177,8 +179,8 @@ pub fn Rough.points_around(self) -> List<Point> {
 
 // Returns whole points of the cell that are next to its middle or its vertices.
 pub fn Cell.whole_points(self) -> List<Point> {
-  ([@middle()] + @outline()).filter_map(rough => {
-    rough.points_around().first_where(p => @edges.all(edge => edge.height(p) >= 0))
+  ([@middle()] + @outline()).filter_map(near => {
+    near.points_around().first_where(p => @edges.all(edge => edge.height(p) >= 0))
   })
 }
 

@@ -1,6 +1,6 @@
 // The plan as a sheet of pictures, in SVG.
 import markup
-import ./cells { Cell, Rough, total_area }
+import ./cells { Cell, Rough, rough, total_area }
 import ./mesh { Color }
 import ./plan { Plan }
 import ./plane { Point }
@@ -130,8 +130,6 @@ fn break_panel(plan: Plan, frame: Frame, i: Int) -> Panel {
       """,
   }
 }
-
-fn rough(p: Point) -> Rough { Rough { x: F64(p.x), y: F64(p.y) } }
 
 // Turns centimeters, with y going up, into a panel's pixels, with y going down.
 data Frame { left: F64, top: F64, scale: F64, height: Int }

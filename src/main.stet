@@ -1,4 +1,4 @@
-// attendants [OUTLINE] [--svg FILE]
+// attendants [OUTLINE] [--svg FILE] [--no-maps]
 import cli
 import io
 import system
@@ -11,6 +11,7 @@ import ./room
 data Options {
   outline: cli.File?,  // one corner on each line, as x and y in cm (default: standard input)
   svg: cli.File?,      // also save the plan as pictures
+  no_maps: Bool,       // print only the words
 }
 
 Options is cli.Cli { outline as "OUTLINE", svg as "--svg FILE" }
@@ -32,7 +33,7 @@ fn would_overwrite_outline(options: Options) -> Bool {
 
 fn write_plan(plan: Plan, options: Options) {
   if options.svg is some(svg) { io.save_or_print(svg.path(), add => add(drawing(plan))) }
-  io.with_stdout(add => add(report(plan)))
+  io.with_stdout(add => add(report(plan, has_maps: not options.no_maps)))
 }
 
 fn main() -> u8 {

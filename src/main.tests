@@ -23,7 +23,7 @@ fn with_tool(scene: fn()) {
 
 test "reads a file or standard input" with scenarios {
   with_tool(() => {
-    expect run_command("ell.txt") == CommandResult { stdout: ell_report }
+    expect run_command("ell.txt --no-maps") == CommandResult { stdout: ell_report }
     expect run_command("", input: ell) == run_command("ell.txt")
   })
 }
@@ -56,4 +56,8 @@ test "pictures that can't be saved exit with 3" with scenarios {
   with_tool(() => {
     expect run_command("ell.txt --svg nowhere/plan.svg").exit_code == 3
   })
+}
+
+test "maps are printed unless --no-maps is given" with scenarios {
+  with_tool(() => { expect run_command("ell.txt").stdout.contains("|####") })
 }

@@ -1,8 +1,9 @@
 // The plan in words.
 import ./cells { total_area }
 import ./plan { Plan }
+import ./sketch { legend, sketch }
 
-pub fn report(plan: Plan) -> Text {
+pub fn report(plan: Plan, has_maps: Bool) -> Text {
   room = plan.mesh.room
   var text = """
     The room has {room.corners.size} corners and {area_text(room.area())} of floor.
@@ -10,6 +11,7 @@ pub fn report(plan: Plan) -> Text {
     Dropping spare posts left {plan.count_after_drops}, and exchanging posts left {plan.posts.size}.
 
     """
+  if has_maps { text.add("\n{legend}\n") }
   for i, post in plan.posts {
     text.add("""
 
@@ -17,6 +19,7 @@ pub fn report(plan: Plan) -> Text {
         During its break {area_text(total_area(post.duty))} goes unseen, including the spot {post.lone_spot}.
 
       """)
+    if has_maps { text.add("\n" + sketch(plan, i)) }
   }
 
   text + "\n" + markers_text(plan) + "\n" + verdict(plan) + "\n"

@@ -12,6 +12,6 @@ test "a count above the lower bound isn't" {
 }
 
 test "a report only speaks of a minimum if it has a marker for each post" (sample: Sample) {
-  text = report(Plan(sample.room()))
+  text = report(Plan(sample.room()), has_maps: false)
   expect text.contains("minimum") == (text.count("Post ") == max(text.count("Marker "), 1))
 }
