@@ -15,8 +15,8 @@ import ./sight { View }
 const patience = 30
 
 // Returns the views from as many markers as the search can find. It stops once it has `goal`.
-pub fn find_markers(mesh: Mesh, hints: [Point], goal: Int) -> List<View> {
-  eyes = Set.of(nooks(mesh.room.walls()) + hints).keys()
+pub fn find_markers(mesh: Mesh, goal: Int) -> List<View> {
+  eyes = Set.of(nooks(mesh.room.walls())).keys()
   views = eyes.filter_map(eye => sight.view_from(mesh, eye))
   var packing = Packing(mesh, views.sorted_by(view => total_area(view.fan)))
   var order = List.filled_by(views.size, i => i), rng = random.new(0), idle_passes = 0

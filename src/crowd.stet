@@ -4,11 +4,9 @@ import ./mesh { Mesh }
 import ./plane { Point }
 import ./sight { View }
 
-data Watcher { eye: Point, wedge: [HalfPlane; 2] }
-
 pub type Crowd {
   pub readonly views: Map<Point, View>,
-  watchers: List<List<Watcher>>,  // one list for each triangle
+  watchers: List<Map<Point, [HalfPlane; 2]>>,  // for each triangle, each watcher's wedge
 }
 
 // A piece of floor inside one triangle.
@@ -16,7 +14,7 @@ pub data Patch { triangle: Int, cell: Cell }
 
 // The points have to be in the room.
 pub fn Crowd.new(mesh: Mesh, eyes: [Point]) -> Crowd {
-  var crowd = Crowd { views: Map(), watchers: List.filled(mesh.triangles.size, []) }
+  var crowd = Crowd { views: Map(), watchers: List.filled(mesh.triangles.size, Map()) }
   for eye in eyes {
     crowd.add(sight.view_from(mesh, eye) else panic("{eye} is outside the room"))
   }
@@ -27,18 +25,13 @@ pub fn Crowd.new(mesh: Mesh, eyes: [Point]) -> Crowd {
 pub fn Crowd.add(edit self, take view: View) {
   eye = view.eye
   if @views.has(eye) { return }
-  for glimpse in view.glimpses {
-    @watchers[glimpse.triangle].push(Watcher { eye, wedge: glimpse.wedge })
-  }
-
+  for glimpse in view.glimpses { @watchers[glimpse.triangle][eye] = glimpse.wedge }
   @views[eye] = view
 }
 
 pub fn Crowd.remove(edit self, eye: Point) {
   view = @views.swap_remove(eye) else panic("nobody stands at {eye}")
-  for glimpse in view.glimpses {
-    @watchers[glimpse.triangle].retain(watcher => watcher.eye != eye)
-  }
+  for glimpse in view.glimpses { _ = @watchers[glimpse.triangle].swap_remove(eye) }
 }
 
 pub fn Crowd.view(self, eye: Point) -> read View {
@@ -47,15 +40,11 @@ pub fn Crowd.view(self, eye: Point) -> read View {
 
 // Returns the people who each see all of the patches, of which there has to be at least one.
 pub fn Crowd.all_who_see(self, patches: [Patch]) -> List<Point> {
-  var eyes = @who_see(patches[0], _ => true)
-  for patch in patches[1..] { eyes = @who_see(patch, eye => eyes.has(eye)) }
-  eyes.keys()
-}
-
-fn Crowd.who_see(self, patch: Patch, is_eligible: fn(Point) -> Bool) -> Set<Point> {
-  var eyes = Set<Point>()
-  for watcher in @watchers[patch.triangle] {
-    if is_eligible(watcher.eye) and patch.cell.is_within(watcher.wedge) { eyes.add(watcher.eye) }
+  var eyes = @watchers[patches[0].triangle].keys()
+  for patch in patches {
+    eyes.retain(
+      eye => @watchers[patch.triangle].get(eye) is some(wedge) and patch.cell.is_within(wedge)
+    )
   }
 
   eyes
@@ -66,8 +55,8 @@ pub fn Crowd.duty(self, mesh: Mesh, eye: Point) -> List<Patch> {
   var duty = List<Patch>()
   for glimpse in @view(eye).glimpses {
     var unseen: List<Cell> = [glimpse.floor(mesh)]
-    for watcher in @watchers[glimpse.triangle] {
-      if watcher.eye != eye { unseen = subtract(unseen, watcher.wedge) }
+    for watcher, wedge in @watchers[glimpse.triangle] {
+      if watcher != eye { unseen = subtract(unseen, wedge) }
       if unseen.is_empty() { break }
     }
 

@@ -11,12 +11,12 @@ const patience = 60
 
 // Most exchanges save nothing at once, but they shift the other posts' duties, until one point can
 // take over two of them.
-pub fn exchange_posts(mesh: Mesh, edit posts: Crowd) {
+pub fn exchange_posts(mesh: Mesh, edit posts: Crowd, lower_bound: Int) {
   if posts.views.size == 1 { return }
 
   var search = Search { bench: Crowd(mesh, vantage_points(mesh)), rng: random.new(0) }
   var idle_rounds = 0
-  while posts.views.size > 1 and idle_rounds < patience {
+  while posts.views.size > lower_bound and idle_rounds < patience {
     before = posts.views.size
     var order = posts.views.keys()
     search.rng.shuffle(edit order)

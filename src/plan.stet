@@ -30,7 +30,8 @@ pub fn Plan.new(take room: Room) -> Plan {
   var crowd = Crowd(mesh, first_posts)
   crowd.drop_spares(mesh)
   count_after_drops = crowd.views.size
-  exchange_posts(mesh, edit crowd)
+  markers = bound.find_markers(mesh, goal: count_after_drops)
+  exchange_posts(mesh, edit crowd, lower_bound: markers.size)
 
   posts = list_posts(mesh, crowd)
   views = posts.map(post => post.view)
@@ -39,8 +40,6 @@ pub fn Plan.new(take room: Room) -> Plan {
     panic("a post is spare")
   }
 
-  hints = posts.flat_map(post => post.duty.flat_map(cell => cell.whole_points()))
-  markers = bound.find_markers(mesh, hints, goal: posts.size)
   if not audit.are_all_apart(markers) { panic("one point sees two markers") }
   if markers.size > posts.size { panic("the lower bound is above the count") }
 
