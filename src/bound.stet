@@ -11,58 +11,22 @@ import ./mesh { Mesh }
 import ./plane { Point, Segment, orientation }
 import ./sight { View }
 
-// The search gives up after this many passes that find no more markers.
-const patience = 30
-
-// Returns the views from as many markers as the search can find. It stops once it has `goal`.
-pub fn find_markers(mesh: Mesh, goal: Int) -> List<View> {
-  eyes = Set.of(nooks(mesh.room.walls())).keys()
-  views = eyes.filter_map(eye => sight.view_from(mesh, eye))
-  var packing = Packing(mesh, views.sorted_by(view => total_area(view.fan)))
-  var order = List.filled_by(views.size, i => i), rng = random.new(0), idle_passes = 0
-  for candidate in order { packing.add_if_free(candidate) }
-
-  while packing.chosen.count() < goal and idle_passes < patience {
-    before = packing.chosen.count()
-    rng.shuffle(edit order)
-    for candidate in order { packing.swap_in(candidate) }
-    idle_passes = if packing.chosen.count() > before { 0 } else { idle_passes + 1 }
-  }
-
-  packing.chosen.list().map(i => packing.views[i]).sorted_by(view => (view.eye.x, view.eye.y))
-}
-
-// Returns points that tend to see little: the corners that point outward, and points along walls.
-fn nooks(walls: [Segment]) -> List<Point> {
-  var points = List<Point>()
-  for i, wall in walls {
-    if orientation(wall.from, wall.to, walls[(i + 1) % walls.size].to) > 0 { points.push(wall.to) }
-    for sixteenths in [1, 4, 8, 12, 15] { points.push(point_along(wall, sixteenths)) }
-  }
-
-  points
-}
-
-// Returns a whole point that's on the wall or just in front of it.
-fn point_along(wall: Segment, sixteenths: Int) -> Point {
-  x = F64(wall.from.x * (16 - sixteenths) + wall.to.x * sixteenths) / 16.0
-  y = F64(wall.from.y * (16 - sixteenths) + wall.to.y * sixteenths) / 16.0
-  front = left_of(wall.from, wall.to)
-  Rough { x, y }.points_around().filter(p => front.height(p) >= 0).min_by(p => front.height(p))
-    else panic("a square around a point of the wall has a corner in front of it")
-}
-
-// A choice of views that don't meet. Views that meet are rivals, and each is its own rival.
-type Packing {
+// A choice of markers whose views don't meet. Views that meet are rivals, and each is its own
+// rival.
+pub type Packing {
   views: List<View>,
   chosen: BitSet = BitSet(),
   chosen_rivals: List<Int>,     // for each view, how many of its rivals are chosen
   known_rivals: List<BitSet?>,  // these are worked out when a view is first chosen
   by_corner: List<BitSet>,
   by_triangle: List<BitSet>,
+  rng: random.Rng,
 }
 
-fn Packing.new(mesh: Mesh, take views: List<View>) -> Packing {
+// Starts by taking every view that fits, the smallest first.
+pub fn Packing.new(mesh: Mesh) -> Packing {
+  eyes = Set.of(nooks(mesh.room.walls())).keys()
+  views = eyes.filter_map(eye => sight.view_from(mesh, eye)).sorted_by(view => total_area(view.fan))
   var by_corner = List.filled(mesh.room.corners.size, BitSet())
   var by_triangle = List.filled(mesh.triangles.size, BitSet())
   for i, view in views {
@@ -72,7 +36,24 @@ fn Packing.new(mesh: Mesh, take views: List<View>) -> Packing {
 
   chosen_rivals = List.filled(views.size, 0)
   known_rivals: List<BitSet?> = List.filled(views.size, none)
-  Packing { views, chosen_rivals, known_rivals, by_corner, by_triangle }
+  rng = random.new(0)
+  var packing = Packing { views, chosen_rivals, known_rivals, by_corner, by_triangle, rng }
+  for i in 0..packing.views.size { packing.add_if_free(i) }
+  packing
+}
+
+pub fn Packing.count(self) -> Int { @chosen.count() }
+
+// Returns the markers' views, from left to right.
+pub fn Packing.markers(self) -> List<View> {
+  @chosen.list().map(i => @views[i]).sorted_by(view => (view.eye.x, view.eye.y))
+}
+
+// Gives each view a chance to be swapped in. The count never goes down.
+pub fn Packing.run_round(edit self) {
+  var order = List.filled_by(@views.size, i => i)
+  @rng.shuffle(edit order)
+  for i in order { @swap_in(i) }
 }
 
 fn Packing.rivals(edit self, i: Int) -> BitSet {
@@ -84,7 +65,12 @@ fn Packing.rivals(edit self, i: Int) -> BitSet {
   for glimpse in @views[i].glimpses { nearby.add_all(@by_triangle[glimpse.triangle]) }
   nearby.remove_all(rivals)
   for other in nearby.iter() {
-    if not audit.are_apart(@views[i], @views[other]) { rivals.add(other) }
+    meets = match @known_rivals[other] {
+      some(theirs) => theirs.has(i)
+      none => not audit.are_apart(@views[i], @views[other])
+    }
+
+    if meets { rivals.add(other) }
   }
 
   @known_rivals[i] = rivals
@@ -110,4 +96,24 @@ fn Packing.swap_in(edit self, i: Int) {
   for rival in freed.iter() { @chosen_rivals[rival] -= 1 }
   @add_if_free(i)
   for rival in freed.iter() { @add_if_free(rival) }
+}
+
+// Returns points that tend to see little: the corners that point outward, and points along walls.
+fn nooks(walls: [Segment]) -> List<Point> {
+  var points = List<Point>()
+  for i, wall in walls {
+    if orientation(wall.from, wall.to, walls[(i + 1) % walls.size].to) > 0 { points.push(wall.to) }
+    for sixteenths in [1, 4, 8, 12, 15] { points.push(point_along(wall, sixteenths)) }
+  }
+
+  points
+}
+
+// Returns a whole point that's on the wall or just in front of it.
+fn point_along(wall: Segment, sixteenths: Int) -> Point {
+  x = F64(wall.from.x * (16 - sixteenths) + wall.to.x * sixteenths) / 16.0
+  y = F64(wall.from.y * (16 - sixteenths) + wall.to.y * sixteenths) / 16.0
+  front = left_of(wall.from, wall.to)
+  Rough { x, y }.points_around().filter(p => front.height(p) >= 0).min_by(p => front.height(p))
+    else panic("a square around a point of the wall has a corner in front of it")
 }

@@ -2,11 +2,15 @@ import ./model { probes }
 import ./plane { point }
 import ./samples { Sample, comb, ell, room_of }
 
-test "a comb has a marker in each tooth" { expect find_markers(Mesh(comb(6)), 99).size == 6 }
-
-test "a room that one post can watch has one marker" {
-  expect find_markers(Mesh(ell()), 99).size == 1
+fn find_markers(mesh: Mesh) -> List<View> {
+  var packing = Packing(mesh)
+  for _ in 0..10 { packing.run_round() }
+  packing.markers()
 }
+
+test "a comb has a marker in each tooth" { expect find_markers(Mesh(comb(6))).size == 6 }
+
+test "a room that one post can watch has one marker" { expect find_markers(Mesh(ell())).size == 1 }
 
 test "views that touch in a single point aren't both markers" {
   // One wall of each tooth points at (50, 0), which is the only point that sees into both.
@@ -24,12 +28,12 @@ test "views that touch in a single point aren't both markers" {
   ])
   expect probes(room)
     .all(target => model.sees(room, point(50, 0), target) == model.is_in_room(room, target))
-  expect find_markers(Mesh(room), 99).size == 1
+  expect find_markers(Mesh(room)).size == 1
 }
 
 test "by the model, no point of the room sees two markers" (sample: Sample) {
   room = sample.room()
-  markers = find_markers(Mesh(room), 99).map(view => view.eye)
+  markers = find_markers(Mesh(room)).map(view => view.eye)
   expect markers.size >= 1
   expect markers.all(marker => model.is_in_room(room, model.probe_at(marker)))
   for target in probes(room) {

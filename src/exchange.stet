@@ -6,40 +6,37 @@ import ./mesh { Mesh }
 import ./plane { Point }
 import ./vantage { vantage_points }
 
-// The search gives up after this many rounds that save no post.
-const patience = 60
-
-// Most exchanges save nothing at once, but they shift the other posts' duties, until one point can
-// take over two of them.
-pub fn exchange_posts(mesh: Mesh, edit posts: Crowd, lower_bound: Int) {
-  if posts.views.size == 1 { return }
-
-  var search = Search { bench: Crowd(mesh, vantage_points(mesh)), rng: random.new(0) }
-  var idle_rounds = 0
-  while posts.views.size > lower_bound and idle_rounds < patience {
-    before = posts.views.size
-    var order = posts.views.keys()
-    search.rng.shuffle(edit order)
-    for post in order {
-      if posts.views.has(post) { search.relieve(mesh, edit posts, post) }
-    }
-
-    idle_rounds = if posts.views.size < before { 0 } else { idle_rounds + 1 }
-  }
-
-  for post in posts.views.keys() { search.widen_view(mesh, edit posts, post) }
-  posts.drop_spares(mesh)
-}
-
-type Search {
+pub type Exchanger {
   bench: Crowd,  // everywhere that a post may go
   rng: random.Rng,
   relieves: Map<Point, Point> = Map(),  // for a point, the post whose duty it saw when last asked
 }
 
+// The posts have to start in corners.
+pub fn Exchanger.new(mesh: Mesh) -> Exchanger {
+  Exchanger { bench: Crowd(mesh, vantage_points(mesh)), rng: random.new(0) }
+}
+
+// Gives each post a turn. Most exchanges save nothing at once, but they shift the other posts'
+// duties, until one point can take over two of them.
+pub fn Exchanger.run_round(edit self, mesh: Mesh, edit posts: Crowd) {
+  var order = posts.views.keys()
+  @rng.shuffle(edit order)
+  for post in order {
+    if posts.views.has(post) { @relieve(mesh, edit posts, post) }
+  }
+}
+
+// Leaves each post with a wide view, and none spare.
+pub fn Exchanger.finish(self, mesh: Mesh, edit posts: Crowd) {
+  if posts.views.size == 1 { return }  // It sees everything already.
+  for post in posts.views.keys() { @widen_view(mesh, edit posts, post) }
+  posts.drop_spares(mesh)
+}
+
 // Moves a post to a point that sees all of its duty. It prefers one that may see another post's
 // duty too, and drops that post if so.
-fn Search.relieve(edit self, mesh: Mesh, edit posts: Crowd, post: Point) {
+fn Exchanger.relieve(edit self, mesh: Mesh, edit posts: Crowd, post: Point) {
   duty = posts.duty(mesh, post)
   if duty.is_empty() { return posts.remove(post) }
 
@@ -59,7 +56,7 @@ fn Search.relieve(edit self, mesh: Mesh, edit posts: Crowd, post: Point) {
 }
 
 // Moves a post to where it sees the most floor, so that less goes unseen during others' breaks.
-fn Search.widen_view(self, mesh: Mesh, edit posts: Crowd, post: Point) {
+fn Exchanger.widen_view(self, mesh: Mesh, edit posts: Crowd, post: Point) {
   duty = posts.duty(mesh, post)
   if duty.is_empty() { return posts.remove(post) }
 
@@ -67,7 +64,7 @@ fn Search.widen_view(self, mesh: Mesh, edit posts: Crowd, post: Point) {
   @move(edit posts, post, widest else panic("a post sees its own duty"))
 }
 
-fn Search.move(self, edit posts: Crowd, from: Point, to: Point) {
+fn Exchanger.move(self, edit posts: Crowd, from: Point, to: Point) {
   posts.remove(from)
   posts.add(@bench.view(to))
 }

@@ -2,10 +2,16 @@ import ./audit
 import ./plane { point }
 import ./samples { Sample, ell, room_of }
 
+fn exchange_posts(mesh: Mesh, edit posts: Crowd) {
+  var exchanger = Exchanger(mesh)
+  for _ in 0..20 { exchanger.run_round(mesh, edit posts) }
+  exchanger.finish(mesh, edit posts)
+}
+
 test "two posts, of which neither is spare, are exchanged for one" {
   mesh = Mesh(ell())
   var posts = Crowd(mesh, [point(600, 0), point(0, 500)])
-  exchange_posts(mesh, edit posts, lower_bound: 1)
+  exchange_posts(mesh, edit posts)
   expect posts.views.size == 1
 }
 
@@ -26,7 +32,7 @@ test "a post leaves the corners if that saves someone" {
   var posts = Crowd(mesh, mesh.room.corners)
   posts.drop_spares(mesh)
   expect posts.views.size == 2
-  exchange_posts(mesh, edit posts, lower_bound: 1)
+  exchange_posts(mesh, edit posts)
   expect posts.views.size == 1
 }
 
@@ -35,7 +41,7 @@ test "exchanges keep the floor seen, add no post and leave none spare" (sample: 
   var posts = Crowd(mesh, mesh.room.corners)
   posts.drop_spares(mesh)
   before = posts.views.size
-  exchange_posts(mesh, edit posts, lower_bound: 1)
+  exchange_posts(mesh, edit posts)
   expect posts.views.size <= before
   expect audit.sees_whole_floor(mesh, posts.views.values())
   expect posts.views.all((post, _) => not posts.duty(mesh, post).is_empty())

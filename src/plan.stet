@@ -1,14 +1,17 @@
 // Makes a plan for a room, and has it audited.
 import ./audit
-import ./bound
+import ./bound { Packing }
 import ./cells { Cell, Spot }
 import ./crowd { Crowd }
 import ./evidence
-import ./exchange { exchange_posts }
+import ./exchange { Exchanger }
 import ./mesh { Mesh }
 import ./plane { Point }
 import ./room { Room }
 import ./sight { View }
+
+// The search gives up after this many rounds that neither save a post nor add a marker.
+const patience = 60
 
 pub data Post {
   view: View,
@@ -30,8 +33,7 @@ pub fn Plan.new(take room: Room) -> Plan {
   var crowd = Crowd(mesh, first_posts)
   crowd.drop_spares(mesh)
   count_after_drops = crowd.views.size
-  markers = bound.find_markers(mesh, goal: count_after_drops)
-  exchange_posts(mesh, edit crowd, lower_bound: markers.size)
+  markers = close_gap(mesh, edit crowd)
 
   posts = list_posts(mesh, crowd)
   views = posts.map(post => post.view)
@@ -47,6 +49,21 @@ pub fn Plan.new(take room: Room) -> Plan {
 }
 
 pub fn Plan.is_minimum(self) -> Bool { @markers.size == @posts.size }
+
+// Looks for fewer posts and for more markers in turn, until their numbers meet or neither search
+// gets any further. Returns the markers' views.
+fn close_gap(mesh: Mesh, edit posts: Crowd) -> List<View> {
+  var exchanger = Exchanger(mesh), packing = Packing(mesh), idle_rounds = 0
+  while posts.views.size > packing.count() and idle_rounds < patience {
+    gap = posts.views.size - packing.count()
+    exchanger.run_round(mesh, edit posts)
+    if posts.views.size - packing.count() == gap { packing.run_round() }
+    idle_rounds = if posts.views.size - packing.count() < gap { 0 } else { idle_rounds + 1 }
+  }
+
+  exchanger.finish(mesh, edit posts)
+  packing.markers()
+}
 
 fn list_posts(mesh: Mesh, crowd: Crowd) -> List<Post> {
   walls = mesh.room.walls()
