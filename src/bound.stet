@@ -26,7 +26,7 @@ pub type Packing {
 // Starts by taking every view that fits, the smallest first.
 pub fn Packing.new(mesh: Mesh) -> Packing {
   eyes = Set.of(nooks(mesh.room.walls())).keys()
-  views = eyes.filter_map(eye => sight.view_from(mesh, eye)).sorted_by(view => total_area(view.fan))
+  views = sight.shortlist(mesh, eyes, prefer: :narrowest).sorted_by(view => total_area(view.fan))
   var by_corner = List.filled(mesh.room.corners.size, BitSet())
   var by_triangle = List.filled(mesh.triangles.size, BitSet())
   for i, view in views {

@@ -4,6 +4,7 @@ import ./cells { total_area }
 import ./crowd { Crowd }
 import ./mesh { Mesh }
 import ./plane { Point }
+import ./sight
 import ./vantage { vantage_points }
 
 pub type Exchanger {
@@ -12,9 +13,10 @@ pub type Exchanger {
   relieves: Map<Point, Point> = Map(),  // for a point, the post whose duty it saw when last asked
 }
 
-// The posts have to start in corners.
-pub fn Exchanger.new(mesh: Mesh) -> Exchanger {
-  Exchanger { bench: Crowd(mesh, vantage_points(mesh)), rng: random.new(0) }
+pub fn Exchanger.new(mesh: Mesh, posts: Crowd) -> Exchanger {
+  var bench = copy posts
+  for view in take sight.shortlist(mesh, vantage_points(mesh), prefer: :widest) { bench.add(view) }
+  Exchanger { bench, rng: random.new(0) }
 }
 
 // Gives each post a turn. Most exchanges save nothing at once, but they shift the other posts'

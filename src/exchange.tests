@@ -3,7 +3,7 @@ import ./plane { point }
 import ./samples { Sample, ell, room_of }
 
 fn exchange_posts(mesh: Mesh, edit posts: Crowd) {
-  var exchanger = Exchanger(mesh)
+  var exchanger = Exchanger(mesh, posts)
   for _ in 0..20 { exchanger.run_round(mesh, edit posts) }
   exchanger.finish(mesh, edit posts)
 }

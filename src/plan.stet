@@ -53,7 +53,7 @@ pub fn Plan.is_minimum(self) -> Bool { @markers.size == @posts.size }
 // Looks for fewer posts and for more markers in turn, until their numbers meet or neither search
 // gets any further. Returns the markers' views.
 fn close_gap(mesh: Mesh, edit posts: Crowd) -> List<View> {
-  var exchanger = Exchanger(mesh), packing = Packing(mesh), idle_rounds = 0
+  var exchanger = Exchanger(mesh, posts), packing = Packing(mesh), idle_rounds = 0
   while posts.views.size > packing.count() and idle_rounds < patience {
     gap = posts.views.size - packing.count()
     exchanger.run_round(mesh, edit posts)

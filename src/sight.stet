@@ -75,3 +75,31 @@ fn View.follow(edit self, mesh: Mesh, beam: Beam, edit beams: List<Beam>) {
 pub fn Glimpse.floor(self, mesh: Mesh) -> Cell {
   cells.triangle(mesh.points(@triangle)).intersect(@wedge) else panic("a glimpse has some area")
 }
+
+// A view is sweeping if it takes in more stretches of wall than this.
+const sweeping_walls = 200
+const max_sweeping_views = 500
+
+pub type Preference = widest | narrowest
+
+// Returns the views from the points that are in the room, for a search to choose among. In a hall
+// with thousands of corners nearly every view is sweeping, and they wouldn't all fit in memory, so
+// only the most promising of those are kept.
+pub fn shortlist(mesh: Mesh, eyes: [Point], prefer: Preference) -> List<View> {
+  var views = List<View>(), sweeping = List<(F64, Point)>()
+  for eye in eyes {
+    view = view_from(mesh, eye) else continue
+    if view.fan.size > sweeping_walls {
+      sweeping.push((cells.total_area(view.fan), eye))
+    } else {
+      views.push(view)
+    }
+  }
+
+  sweeping.sort_by(((area, _)) => if prefer is :widest { -area } else { area })
+  for (_, eye) in sweeping.first_items(max_sweeping_views) {
+    views.push(view_from(mesh, eye) else panic("it had a view a moment ago"))
+  }
+
+  views
+}

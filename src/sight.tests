@@ -41,3 +41,18 @@ test "a view has exactly the points that the model sees" (sample: Sample, choice
 
   expect Set.of(view.glimpses.map(glimpse => glimpse.triangle)).size == view.glimpses.size
 }
+
+test "a shortlist keeps every small view, and the sweeping ones that are preferred" {
+  // A round hall, with a bent closet in its flat wall. Further from the closet, one sees less of
+  // it.
+  bowl = List.filled_by(221, i => ((i - 110) * 100, (i - 110) * (i - 110)))
+  mesh =
+    Mesh(room_of(bowl + [(100, 12_100), (100, 12_600), (-900, 12_600), (0, 12_500), (0, 12_100)]))
+  eyes = [point(-900, 12_600), point(0, -1)] + List.filled_by(600, i => point(50 + i, 12_000))
+
+  widest = shortlist(mesh, eyes, prefer: :widest).map(view => view.eye)
+  expect widest.size == 501 and widest.has(point(-900, 12_600))
+  expect widest.has(point(60, 12_000)) and not widest.has(point(649, 12_000))
+  narrowest = shortlist(mesh, eyes, prefer: :narrowest).map(view => view.eye)
+  expect narrowest.has(point(649, 12_000)) and not narrowest.has(point(60, 12_000))
+}
