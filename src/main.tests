@@ -5,7 +5,7 @@ const ell = "0 0\n600 0\n600 200\n200 200\n200 500\n0 500\n"
 
 const ell_report = """
   The room has 6 corners and 18.00 m² of floor.
-  Three-coloring its 4 triangles gave 1 post.
+  Cutting it into triangles and three-coloring the corners gave 1 post.
   Dropping spare posts left 1, and exchanging posts left 1.
 
   Post 1 is at (200, 200), and sees 18.00 m².

@@ -7,7 +7,7 @@ pub fn report(plan: Plan, has_maps: Bool) -> Text {
   room = plan.mesh.room
   var text = """
     The room has {room.corners.size} corners and {area_text(room.area())} of floor.
-    Three-coloring its {plan.mesh.triangles.size.with_noun("triangle", "triangles")} gave {posts_text(plan.first_posts.size)}.
+    Cutting it into triangles and three-coloring the corners gave {posts_text(plan.first_posts.size)}.
     Dropping spare posts left {plan.count_after_drops}, and exchanging posts left {plan.posts.size}.
 
     """
@@ -43,7 +43,9 @@ pub fn verdict(plan: Plan) -> Text {
   "The whole floor is seen from {posts}, with none to spare. Another plan might need fewer, but not fewer than {plan.markers.size}."
 }
 
-pub fn posts_text(count: Int) -> Text { count.with_noun("post", "posts") }
+pub fn posts_text(count: Int) -> Text {
+  if count == 1 { "1 post" } else { "{count} posts" }
+}
 
 // A sliver never reads as 0.
 pub fn area_text(square_cm: F64) -> Text {
