@@ -2,6 +2,9 @@
 //
 // A cell is stored as its edges and not its vertices. Every edge lies on a line through two whole
 // points, so the numbers never grow, however often a cell is cut.
+part proofs/cells
+
+import ./meaning { Place }
 import ./plane { Point, max_coordinate }
 
 type Slope = Int where -2 * max_coordinate <= it <= 2 * max_coordinate
@@ -11,6 +14,23 @@ type Offset = Int
 
 // The side of a line where `a * x + b * y + c` is positive.
 pub data HalfPlane { a: Slope, b: Slope, c: Offset } where a != 0 or b != 0
+
+pub spec fn level(h: HalfPlane, p: Place) -> Int { h.a * p.x + h.b * p.y + h.c * p.w }
+
+// A place on the line goes to whichever side a nudge to the right, or else upward, would take it.
+// So every place is in exactly one of a half-plane and its flip, and a cell with no area holds
+// none.
+pub spec fn holds(h: HalfPlane, p: Place) -> Bool {
+  p.w > 0 and (level(h, p) > 0 or (level(h, p) == 0 and (h.a > 0 or (h.a == 0 and h.b > 0))))
+}
+
+pub spec fn all_hold(region: [HalfPlane], p: Place) -> Bool {
+  p.w > 0 and every h in region { holds(h, p) }
+}
+
+pub spec fn any_holds(cells: [Cell], p: Place) -> Bool {
+  any cell in cells { all_hold(cell.edges, p) }
+}
 
 pub fn left_of(from: Point, to: Point) -> HalfPlane {
   require from != to
@@ -50,9 +70,19 @@ fn Cell.next_edge(self, i: Int) -> HalfPlane {
 
 // Whether the cell has no area inside `h`. It may touch the line.
 pub fn Cell.misses(self, h: HalfPlane) -> Bool {
+  claim every p: Place {
+    if result and all_hold(@edges, p) { not holds(h, p) }
+  }
+
   for i, edge in @edges {
     next = @next_edge(i)
-    if peaks_at(edge, next, h) and depth(edge, next, h) <= 0 { return true }
+    if peaks_at(edge, next, h) and depth(edge, next, h) <= 0 {
+      prove every p: Place { not (holds(edge, p) and holds(next, p) and holds(h, p)) } by {
+        no_place_in_all(edge, next, h, p)
+      }
+
+      return true
+    }
   }
 
   false
@@ -77,12 +107,18 @@ pub fn Cell.is_within(self, region: [HalfPlane]) -> Bool { region.all(h => @miss
 
 // Returns the part of the cell that's inside `h`, if that has any area.
 pub fn Cell.clip(self, h: HalfPlane) -> Cell? {
+  claim every p: Place {
+    if all_hold(@edges, p) and holds(h, p) { result is some(part) and all_hold(part.edges, p) }
+  }
+
   if @misses(h) { return none }
   if @misses(h.flipped()) { return self }
 
   var edges = List<HalfPlane>()
   var starts_inside = depth(@edges[@edges.size - 1], @edges[0], h) > 0
   for i, edge in @edges {
+    invariant every kept in edges { kept == h or @edges.has(kept) }
+
     ends_inside = depth(edge, @next_edge(i), h) > 0
     if starts_inside or ends_inside { edges.push(edge) }
     if starts_inside and not ends_inside { edges.push(h) }
@@ -101,8 +137,17 @@ pub fn Cell.intersect(self, region: [HalfPlane]) -> Cell? {
 
 // Returns what's left of the cells without the region that's inside all of the half-planes.
 pub fn subtract(take cells: List<Cell>, region: [HalfPlane]) -> List<Cell> {
+  // Nothing outside the region is lost.
+  claim every p: Place {
+    if any_holds(old cells, p) and not all_hold(region, p) { any_holds(result, p) }
+  }
+
   var left = List<Cell>()
-  for cell in take cells {
+  for at, cell in take cells {
+    invariant every p: Place {
+      if any_holds((old cells)[..at], p) and not all_hold(region, p) { any_holds(left, p) }
+    }
+
     if region.any(h => cell.misses(h)) { left.push(cell) } else { left.append(cell.carve(region)) }
   }
 
@@ -110,8 +155,18 @@ pub fn subtract(take cells: List<Cell>, region: [HalfPlane]) -> List<Cell> {
 }
 
 fn Cell.carve(self, region: [HalfPlane]) -> List<Cell> {
+  claim every p: Place {
+    if all_hold(@edges, p) and not all_hold(region, p) { any_holds(result, p) }
+  }
+
   var pieces = List<Cell>(), rest = self
-  for h in region {
+  for at, h in region {
+    invariant every p: Place {
+      if all_hold(@edges, p) {
+        any_holds(pieces, p) or (all_hold(rest.edges, p) and all_hold(region[..at], p))
+      }
+    }
+
     if rest.clip(h.flipped()) is some(piece) { pieces.push(piece) }
     rest = rest.clip(h) else return pieces
   }

@@ -1,0 +1,45 @@
+// What the claims mean by floor and sight. This calls none of the program's geometry.
+import ./plane { Point, Segment }
+
+// The point (x / w, y / w). These numbers have no limit, so even the thinnest sliver has places.
+pub spec data Place { x: Int, y: Int, w: Int }
+
+pub spec fn place_of(p: Point) -> Place { Place { x: p.x, y: p.y, w: 1 } }
+
+pub spec fn outline_walls(corners: [Point]) -> [Segment] {
+  range_list(0, corners.size)
+    .map(i => Segment { from: corners[i], to: corners[(i + 1) % corners.size] })
+}
+
+// This is positive if `p` is left of the line from `a` to `b`, and negative if it's right of it.
+pub spec fn side(a: Point, b: Point, p: Place) -> Int {
+  (b.x - a.x) * (p.y - a.y * p.w) - (b.y - a.y) * (p.x - a.x * p.w)
+}
+
+// This is 1 if the wall goes up across a ray going right from `p`, and -1 if it goes down across
+// it.
+pub spec fn crossing(from: Point, to: Point, p: Place) -> Int {
+  if from.y * p.w <= p.y < to.y * p.w and side(from, to, p) > 0 { return 1 }
+  if to.y * p.w <= p.y < from.y * p.w and side(from, to, p) < 0 { return -1 }
+  0
+}
+
+pub spec fn winding(walls: [Segment], p: Place) -> Int {
+  walls.sum(wall => crossing(wall.from, wall.to, p))
+}
+
+// The floor is what the walls wind around. A place that's exactly on a wall may count or not.
+pub spec fn is_floor(walls: [Segment], p: Place) -> Bool { p.w > 0 and winding(walls, p) != 0 }
+
+pub spec fn are_opposite(a: Int, b: Int) -> Bool { a < 0 < b or b < 0 < a }
+
+// Whether the wall cuts right across the line from the eye to `p`. A line that leaves the room
+// exactly through a corner isn't cut, but lines right beside it are, so that can't hide any floor.
+pub spec fn blocks(wall: Segment, eye: Point, p: Place) -> Bool {
+  are_opposite(side(wall.from, wall.to, place_of(eye)), side(wall.from, wall.to, p))
+    and are_opposite(side(eye, wall.from, p), side(eye, wall.to, p))
+}
+
+pub spec fn sees(walls: [Segment], eye: Point, p: Place) -> Bool {
+  every wall in walls { not blocks(wall, eye, p) }
+}

@@ -1,0 +1,22 @@
+part of cells
+
+// The three normals, weighted by the turns between the others, add up to nothing. So the weighted
+// heights add up to the same number everywhere, and if that isn't positive, one height isn't.
+proof fn no_place_in_all(f: HalfPlane, g: HalfPlane, h: HalfPlane, p: Place) {
+  require peaks_at(f, g, h) and depth(f, g, h) <= 0
+  claim not (holds(f, p) and holds(g, p) and holds(h, p))
+
+  if holds(f, p) and holds(g, p) and holds(h, p) {
+    spec (i, j, k) = (turn(g, h), turn(h, f), turn(f, g))
+    prove i * level(f, p) + j * level(g, p) + k * level(h, p) == depth(f, g, h) * p.w
+    prove i * f.a + j * g.a + k * h.a == 0
+    prove i * f.b + j * g.b + k * h.b == 0
+    weighted_sum(i, j, k, level(f, p), level(g, p), level(h, p))
+  }
+}
+
+proof fn weighted_sum(i: Int, j: Int, k: Int, u: Int, v: Int, w: Int) {
+  require i >= 0, j >= 0, k > 0, u >= 0, v >= 0, w >= 0
+  claim i * u + j * v + k * w >= 0
+  claim if i * u + j * v + k * w == 0 { w == 0 and (i == 0 or u == 0) and (j == 0 or v == 0) }
+}
