@@ -1,11 +1,22 @@
 // The final check of a plan. It goes back to the walls, and takes neither the triangles nor the
 // views on trust.
-import ./cells { Cell, Spot, left_of, subtract }
+part proofs/audit
+
+import ./cells { Cell, HalfPlane, Spot, all_hold, any_holds, holds, left_of, level, subtract }
+import ./meaning {
+  Place, are_opposite, blocks, crossing, is_floor, outline_walls, place_of, sees, side, winding,
+}
 import ./mesh { Mesh }
 import ./plane { Point, Segment, orientation }
 import ./sight { View }
 
 pub fn sees_whole_floor(mesh: Mesh, views: [View]) -> Bool {
+  claim every p: Place {
+    if result and is_floor(outline_walls(mesh.room.corners), p) {
+      any view in views { sees(outline_walls(mesh.room.corners), view.eye, p) }
+    }
+  }
+
   walls = mesh.room.walls()
   triangles = List.filled_by(mesh.triangles.size, i => mesh.points(i))
   if not tiles_floor(walls, triangles) { return false }
@@ -14,7 +25,21 @@ pub fn sees_whole_floor(mesh: Mesh, views: [View]) -> Bool {
   }
 
   for i, points in triangles {
-    if not is_covered(cells.triangle(points), i, views) { return false }
+    invariant every p: Place {
+      if p.w > 0 and (any done in triangles[..i] { triangle_holds(done, p) }) {
+        is_in_a_fan(views, p)
+      }
+    }
+
+    floor = cells.triangle(points)
+    if not is_covered(floor, i, views) { return false }
+    prove every p: Place {
+      if p.w > 0 and triangle_holds(points, p) { all_hold(floor.edges, p) }
+    } by {
+      level_is_side(points[0], points[1], p)
+      level_is_side(points[1], points[2], p)
+      level_is_side(points[2], points[0], p)
+    }
   }
 
   true
@@ -22,10 +47,28 @@ pub fn sees_whole_floor(mesh: Mesh, views: [View]) -> Bool {
 
 // Whether the triangles' sides add up to the walls, once sides that face each other have canceled.
 fn tiles_floor(walls: [Segment], triangles: [[Point; 3]]) -> Bool {
+  claim every p: Place {
+    if result and is_floor(walls, p) {
+      any points in triangles { triangle_holds(points, p) }
+    }
+  }
+
   var border = copy walls
-  for points in triangles {
+  for at, points in triangles {
+    invariant every p: Place {
+      p.w <= 0
+        or winding(border, p) == winding(walls, p)
+        or any done in triangles[..at] { triangle_holds(done, p) }
+    }
+
     [a, b, c] = points
     if orientation(a, b, c) <= 0 { return false }
+    prove every p: Place {
+      if p.w > 0 and triangle_winding(points, p) != 0 { triangle_holds(points, p) }
+    } by {
+      winds_inside(points, p)
+    }
+
     take_side(edit border, a, b)
     take_side(edit border, b, c)
     take_side(edit border, c, a)
@@ -35,6 +78,12 @@ fn tiles_floor(walls: [Segment], triangles: [[Point; 3]]) -> Bool {
 }
 
 fn take_side(edit border: List<Segment>, from: Point, to: Point) {
+  claim every p: Place {
+    winding(border, p) == winding(old border, p) - crossing(from, to, p)
+  } by {
+    reversed_side(from, to, p)
+  }
+
   if border.find(Segment { from, to }) is some(at) {
     _ = border.remove(at)
   } else {
@@ -44,27 +93,58 @@ fn take_side(edit border: List<Segment>, from: Point, to: Point) {
 
 // Whether the eye is in the sector or on its edge, and no wall comes between it and the rest.
 fn is_in_plain_sight(walls: [Segment], eye: Point, sector: Cell) -> Bool {
+  claim every p: Place {
+    if result and all_hold(sector.edges, p) { sees(walls, eye, p) }
+  }
+
   sector.edges.all(edge => edge.height(eye) >= 0)
     and walls.all(wall => stays_clear(wall, eye, sector))
 }
 
 // Either one of the sector's edges or the wall's own line has to separate the two.
 fn stays_clear(wall: Segment, eye: Point, sector: Cell) -> Bool {
-  if sector.edges.any(edge => edge.height(wall.from) <= 0 and edge.height(wall.to) <= 0) {
-    return true
+  proved require every edge in sector.edges { edge.height(eye) >= 0 }
+  claim every p: Place {
+    if result and all_hold(sector.edges, p) { not blocks(wall, eye, p) }
+  }
+
+  for edge in sector.edges {
+    if edge.height(wall.from) <= 0 and edge.height(wall.to) <= 0 {
+      prove every p: Place {
+        if holds(edge, p) { not blocks(wall, eye, p) }
+      } by {
+        beyond_edge(edge, wall, eye, p)
+      }
+
+      return true
+    }
   }
 
   front = left_of(wall.from, wall.to)
+  prove every p: Place { level(front, p) == side(wall.from, wall.to, p) }
+  prove front.height(eye) == side(wall.from, wall.to, place_of(eye))
   (front.height(eye) >= 0 and sector.misses(front.flipped()))
     or (front.height(eye) <= 0 and sector.misses(front))
 }
 
 // The triangle's number only serves to skip the views that don't reach it.
 fn is_covered(floor: Cell, triangle: Int, views: [View]) -> Bool {
+  claim every p: Place {
+    if result and all_hold(floor.edges, p) { is_in_a_fan(views, p) }
+  }
+
   var unseen: List<Cell> = [floor]
   for view in views {
+    invariant every p: Place {
+      if all_hold(floor.edges, p) { any_holds(unseen, p) or is_in_a_fan(views, p) }
+    }
+
     if not view.glimpses.any(glimpse => glimpse.triangle == triangle) { continue }
     for sector in view.fan {
+      invariant every p: Place {
+        if all_hold(floor.edges, p) { any_holds(unseen, p) or is_in_a_fan(views, p) }
+      }
+
       unseen = subtract(unseen, sector.edges)
       if unseen.is_empty() { return true }
     }

@@ -5,6 +5,7 @@ import ./cells { Cell, Spot }
 import ./crowd { Crowd }
 import ./evidence
 import ./exchange { Exchanger }
+import ./meaning { Place, is_floor, outline_walls, sees }
 import ./mesh { Mesh }
 import ./plane { Point }
 import ./room { Room }
@@ -26,6 +27,12 @@ pub type Plan {
   pub readonly posts: List<Post>,    // from left to right
   pub readonly markers: List<View>,  // the views from points that each need a post of their own
 }
+  // Every point of the floor is seen from some post.
+  claim every p: Place {
+    if is_floor(outline_walls(@mesh.room.corners), p) {
+      any post in @posts { sees(outline_walls(@mesh.room.corners), post.view.eye, p) }
+    }
+  }
 
 pub fn Plan.new(take room: Room) -> Plan {
   mesh = Mesh(room)

@@ -1,4 +1,5 @@
 // A room, and how its outline is read.
+import ./meaning { outline_walls }
 import ./plane { Coordinate, Point, Segment, max_coordinate, orientation }
 
 // An outline that never touches itself. It runs counterclockwise, so the floor is on the left of
@@ -100,7 +101,11 @@ fn signed_double_area(corners: [Point]) -> i128 {
   total
 }
 
-pub fn Room.walls(self) -> List<Segment> { walls_of(@corners) }
+pub fn Room.walls(self) -> List<Segment> {
+  claim result == outline_walls(@corners)
+
+  walls_of(@corners)
+}
 
 // Returns the floor's area in square centimeters.
 pub fn Room.area(self) -> F64 { F64(Int(signed_double_area(@corners))) / 2.0 }
