@@ -153,13 +153,31 @@ fn is_covered(floor: Cell, triangle: Int, views: [View]) -> Bool {
   false
 }
 
+// Whether the place is on the floor, and no post sees it other than `post`.
+pub spec fn is_lone(walls: [Segment], views: [View], post: Int, p: Place) -> Bool {
+  is_floor(walls, p)
+    and every other in 0..views.size { other == post or not sees(walls, views[other].eye, p) }
+}
+
 // Whether each post has a spot on the floor that none of the others sees.
 pub fn needs_everyone(walls: [Segment], views: [View], spots: [Spot]) -> Bool {
+  claim if result {
+    spots.size == views.size
+      and every i in 0..spots.size { is_lone(walls, views, i, spots[i].place()) }
+  }
+
   if spots.size != views.size { return false }
   for i, spot in spots {
+    invariant every done in 0..i { is_lone(walls, views, done, spots[done].place()) }
+
     var others = views.map(view => view.eye)
     _ = others.remove(i)
     if not is_unseen(walls, others, spot) { return false }
+    prove every j in 0..views.size {
+      if j != i {
+        others[if j < i { j } else { j - 1 }] == views[j].eye
+      }
+    }
   }
 
   true
@@ -167,11 +185,18 @@ pub fn needs_everyone(walls: [Segment], views: [View], spots: [Spot]) -> Bool {
 
 // Whether the spot is on the floor, and a wall cuts right across each eye's line to it.
 pub fn is_unseen(walls: [Segment], eyes: [Point], spot: Spot) -> Bool {
+  claim if result {
+    is_floor(walls, spot.place()) and every eye in eyes { not sees(walls, eye, spot.place()) }
+  }
+
   if not is_on_floor(walls, spot) { return false }
 
   // A few walls near the spot hide it from nearly everyone, so those that worked are tried first.
   var screens = List<Segment>()
-  for eye in eyes {
+  for at, eye in eyes {
+    invariant every screen in screens { walls.has(screen) }
+    invariant every done in eyes[..at] { not sees(walls, done, spot.place()) }
+
     if screens.any(wall => hides(wall, eye, spot)) { continue }
     screens.push(walls.first_where(wall => hides(wall, eye, spot)) else return false)
   }
@@ -180,23 +205,34 @@ pub fn is_unseen(walls: [Segment], eyes: [Point], spot: Spot) -> Bool {
 }
 
 fn hides(wall: Segment, eye: Point, spot: Spot) -> Bool {
+  claim if result { blocks(wall, eye, spot.place()) }
+
   if eye == wall.from or eye == wall.to { return false }
   front = left_of(wall.from, wall.to)
+  proof level_is_side(wall.from, wall.to, spot.place())
+  proof level_is_side(wall.from, wall.to, place_of(eye))
+  proof level_is_side(eye, wall.from, spot.place())
+  proof level_is_side(eye, wall.to, spot.place())
   front.side_of(spot) * front.height(eye).sign() < 0
     and left_of(eye, wall.from).side_of(spot) * left_of(eye, wall.to).side_of(spot) < 0
 }
 
 // Counts the walls that cross a ray going right from the spot: 1 for upward, and -1 for downward.
 fn is_on_floor(walls: [Segment], spot: Spot) -> Bool {
-  var winding = 0
-  for wall in walls {
-    side = left_of(wall.from, wall.to).side_of(spot)
+  claim result == is_floor(walls, spot.place())
+
+  var turns = 0
+  for at, wall in walls {
+    invariant turns == winding(walls[..at], spot.place())
+
+    proof level_is_side(wall.from, wall.to, spot.place())
+    facing = left_of(wall.from, wall.to).side_of(spot)
     (starts_above, ends_above) = (spot.w * wall.from.y > spot.y, spot.w * wall.to.y > spot.y)
-    if ends_above and not starts_above and side > 0 { winding += 1 }
-    if starts_above and not ends_above and side < 0 { winding -= 1 }
+    if ends_above and not starts_above and facing > 0 { turns += 1 }
+    if starts_above and not ends_above and facing < 0 { turns -= 1 }
   }
 
-  winding != 0
+  turns != 0
 }
 
 // Whether no two of the views have a point in common.

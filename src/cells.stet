@@ -177,6 +177,8 @@ fn Cell.carve(self, region: [HalfPlane]) -> List<Cell> {
 // The point (x / w, y / w), which needn't be on a whole centimeter.
 pub data Spot { x: i128, y: i128, w: i128 } where w > 0
 
+pub spec fn Spot.place(self) -> Place { Place { x: @x, y: @y, w: @w } }
+
 // A spot prints exactly: as decimals if `w` is a power of ten, and otherwise as fractions.
 pub Spot is Shown {
   fn text(self) -> Text { "({fraction_text(@x, @w)}, {fraction_text(@y, @w)})" }
@@ -193,6 +195,9 @@ fn fraction_text(numerator: i128, denominator: i128) -> Text {
 
 // Returns 1 if the spot is inside the half-plane, 0 if it's on the line, and -1 if it's outside.
 pub fn HalfPlane.side_of(self, spot: Spot) -> Int {
+  claim (result > 0) == (level(self, spot.place()) > 0)
+  claim (result < 0) == (level(self, spot.place()) < 0)
+
   Int((spot.x * @a + spot.y * @b + spot.w * @c).sign())
 }
 

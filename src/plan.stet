@@ -33,6 +33,14 @@ pub type Plan {
       any post in @posts { sees(outline_walls(@mesh.room.corners), post.view.eye, p) }
     }
   }
+  // Each post's lone spot is on the floor, and is seen from that post and from no other.
+  claim every i in 0..@posts.size {
+    is_floor(outline_walls(@mesh.room.corners), @posts[i].lone_spot.place())
+      and every j in 0..@posts.size {
+        sees(outline_walls(@mesh.room.corners), @posts[j].view.eye, @posts[i].lone_spot.place())
+          == (j == i)
+      }
+  }
 
 pub fn Plan.new(take room: Room) -> Plan {
   mesh = Mesh(room)

@@ -22,9 +22,8 @@ spec fn is_left(a: Point, b: Point, p: Place) -> Bool {
 }
 
 proof fn level_is_side(a: Point, b: Point, p: Place) {
-  require a != b
-  claim level(left_of(a, b), p) == side(a, b, p)
-  claim holds(left_of(a, b), p) == (p.w > 0 and is_left(a, b, p))
+  claim if a != b { level(left_of(a, b), p) == side(a, b, p) }
+  claim if a != b { holds(left_of(a, b), p) == (p.w > 0 and is_left(a, b, p)) }
 }
 
 proof fn reversed_side(a: Point, b: Point, p: Place) {
