@@ -237,11 +237,23 @@ fn is_on_floor(walls: [Segment], spot: Spot) -> Bool {
 
 // Whether no two of the views have a point in common.
 pub fn are_all_apart(views: [View]) -> Bool {
+  claim every p: Place {
+    if result {
+      every i in 0..views.size {
+        every j in 0..i { not (views[i].has(p) and views[j].has(p)) }
+      }
+    }
+  }
+
   every i in 0..views.size {
     every j in 0..i { are_apart(views[i], views[j]) }
   }
 }
 
 pub fn are_apart(a: View, b: View) -> Bool {
+  claim every p: Place {
+    if result { not (a.has(p) and b.has(p)) }
+  }
+
   a.fan.all(sector => b.fan.all(other => sector.is_apart_from(other)))
 }

@@ -32,6 +32,11 @@ pub spec fn any_holds(cells: [Cell], p: Place) -> Bool {
   any cell in cells { all_hold(cell.edges, p) }
 }
 
+// Whether the place is in the cell, or anywhere on its edge.
+pub spec fn Cell.touches(self, p: Place) -> Bool {
+  p.w > 0 and every h in @edges { level(h, p) >= 0 }
+}
+
 pub fn left_of(from: Point, to: Point) -> HalfPlane {
   require from != to
 
@@ -90,9 +95,21 @@ pub fn Cell.misses(self, h: HalfPlane) -> Bool {
 
 // Whether the cell is outside `h`, and doesn't even touch its line.
 fn Cell.avoids(self, h: HalfPlane) -> Bool {
+  claim every p: Place {
+    if result and @touches(p) { level(h, p) < 0 }
+  }
+
   for i, edge in @edges {
     next = @next_edge(i)
-    if peaks_at(edge, next, h) and depth(edge, next, h) < 0 { return true }
+    if peaks_at(edge, next, h) and depth(edge, next, h) < 0 {
+      prove every p: Place {
+        if @touches(p) { level(h, p) < 0 }
+      } by {
+        no_place_on_all(edge, next, h, p)
+      }
+
+      return true
+    }
   }
 
   false
@@ -100,6 +117,10 @@ fn Cell.avoids(self, h: HalfPlane) -> Bool {
 
 // Whether the two have no point in common, even on their edges.
 pub fn Cell.is_apart_from(self, other: Cell) -> Bool {
+  claim every p: Place {
+    if result { not (@touches(p) and other.touches(p)) }
+  }
+
   other.edges.any(edge => @avoids(edge)) or @edges.any(edge => other.avoids(edge))
 }
 

@@ -41,6 +41,12 @@ pub type Plan {
           == (j == i)
       }
   }
+  // No point is in two markers' views.
+  claim every p: Place {
+    every i in 0..@markers.size {
+      every j in 0..i { not (@markers[i].has(p) and @markers[j].has(p)) }
+    }
+  }
 
 pub fn Plan.new(take room: Room) -> Plan {
   mesh = Mesh(room)
@@ -64,6 +70,29 @@ pub fn Plan.new(take room: Room) -> Plan {
 }
 
 pub fn Plan.is_minimum(self) -> Bool { @markers.size == @posts.size }
+
+// Wherever people stand, it takes as many as there are markers to have one in each marker's view.
+// So a count that's called the minimum can't be beaten.
+pub proof fn lower_bound_holds(plan: Plan, people: [Place]) {
+  require every marker in plan.markers {
+    any person in people { marker.has(person) }
+  }
+
+  claim people.size >= plan.markers.size
+  claim if plan.is_minimum() { people.size >= plan.posts.size }
+
+  pigeonhole_in_range(
+    range_list(0, plan.markers.size),
+    i => first_in_view(plan.markers, i, people),
+    0,
+    people.size,
+  )
+}
+
+spec fn first_in_view(markers: [View], i: Int, people: [Place]) -> Int {
+  marker = markers.get(i) else return -1
+  people.find_where(person => marker.has(person)) else -1
+}
 
 // Looks for fewer posts and for more markers in turn, until their numbers meet or neither search
 // gets any further. Returns the markers' views.

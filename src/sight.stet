@@ -1,5 +1,6 @@
 // What a person sees from one point.
 import ./cells { Cell, HalfPlane, left_of }
+import ./meaning { Place }
 import ./mesh { Mesh, triangle_has }
 import ./plane { Point, orientation }
 
@@ -12,6 +13,10 @@ pub data View {
   glimpses: List<Glimpse>,  // at most one for each triangle
   fan: List<Cell>,          // triangles that reach from the eye to a wall
   corners: List<Int>,       // the room's corners that are in sight
+}
+
+pub spec fn View.has(self, p: Place) -> Bool {
+  any sector in @fan { sector.touches(p) }
 }
 
 // The lines of sight between two corners, as they leave a triangle by one of its sides.
