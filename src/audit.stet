@@ -80,8 +80,6 @@ fn tiles_floor(walls: [Segment], triangles: [[Point; 3]]) -> Bool {
 fn take_side(edit border: List<Segment>, from: Point, to: Point) {
   claim every p: Place {
     winding(border, p) == winding(old border, p) - crossing(from, to, p)
-  } by {
-    reversed_side(from, to, p)
   }
 
   if border.find(Segment { from, to }) is some(at) {
@@ -121,8 +119,6 @@ fn stays_clear(wall: Segment, eye: Point, sector: Cell) -> Bool {
   }
 
   front = left_of(wall.from, wall.to)
-  prove every p: Place { level(front, p) == side(wall.from, wall.to, p) }
-  prove front.height(eye) == side(wall.from, wall.to, place_of(eye))
   (front.height(eye) >= 0 and sector.misses(front.flipped()))
     or (front.height(eye) <= 0 and sector.misses(front))
 }
@@ -141,10 +137,6 @@ fn is_covered(floor: Cell, triangle: Int, views: [View]) -> Bool {
 
     if not view.glimpses.any(glimpse => glimpse.triangle == triangle) { continue }
     for sector in view.fan {
-      invariant every p: Place {
-        if all_hold(floor.edges, p) { any_holds(unseen, p) or is_in_a_fan(views, p) }
-      }
-
       unseen = subtract(unseen, sector.edges)
       if unseen.is_empty() { return true }
     }
@@ -168,16 +160,9 @@ pub fn needs_everyone(walls: [Segment], views: [View], spots: [Spot]) -> Bool {
 
   if spots.size != views.size { return false }
   for i, spot in spots {
-    invariant every done in 0..i { is_lone(walls, views, done, spots[done].place()) }
-
     var others = views.map(view => view.eye)
     _ = others.remove(i)
     if not is_unseen(walls, others, spot) { return false }
-    prove every j in 0..views.size {
-      if j != i {
-        others[if j < i { j } else { j - 1 }] == views[j].eye
-      }
-    }
   }
 
   true
@@ -209,10 +194,6 @@ fn hides(wall: Segment, eye: Point, spot: Spot) -> Bool {
 
   if eye == wall.from or eye == wall.to { return false }
   front = left_of(wall.from, wall.to)
-  proof level_is_side(wall.from, wall.to, spot.place())
-  proof level_is_side(wall.from, wall.to, place_of(eye))
-  proof level_is_side(eye, wall.from, spot.place())
-  proof level_is_side(eye, wall.to, spot.place())
   front.side_of(spot) * front.height(eye).sign() < 0
     and left_of(eye, wall.from).side_of(spot) * left_of(eye, wall.to).side_of(spot) < 0
 }
@@ -222,10 +203,7 @@ fn is_on_floor(walls: [Segment], spot: Spot) -> Bool {
   claim result == is_floor(walls, spot.place())
 
   var turns = 0
-  for at, wall in walls {
-    invariant turns == winding(walls[..at], spot.place())
-
-    proof level_is_side(wall.from, wall.to, spot.place())
+  for wall in walls {
     facing = left_of(wall.from, wall.to).side_of(spot)
     (starts_above, ends_above) = (spot.w * wall.from.y > spot.y, spot.w * wall.to.y > spot.y)
     if ends_above and not starts_above and facing > 0 { turns += 1 }

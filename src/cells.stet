@@ -138,8 +138,6 @@ pub fn Cell.clip(self, h: HalfPlane) -> Cell? {
   var edges = List<HalfPlane>()
   var starts_inside = depth(@edges[@edges.size - 1], @edges[0], h) > 0
   for i, edge in @edges {
-    invariant every kept in edges { kept == h or @edges.has(kept) }
-
     ends_inside = depth(edge, @next_edge(i), h) > 0
     if starts_inside or ends_inside { edges.push(edge) }
     if starts_inside and not ends_inside { edges.push(h) }
@@ -164,11 +162,7 @@ pub fn subtract(take cells: List<Cell>, region: [HalfPlane]) -> List<Cell> {
   }
 
   var left = List<Cell>()
-  for at, cell in take cells {
-    invariant every p: Place {
-      if any_holds((old cells)[..at], p) and not all_hold(region, p) { any_holds(left, p) }
-    }
-
+  for cell in take cells {
     if region.any(h => cell.misses(h)) { left.push(cell) } else { left.append(cell.carve(region)) }
   }
 

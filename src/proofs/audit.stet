@@ -26,11 +26,6 @@ proof fn level_is_side(a: Point, b: Point, p: Place) {
   claim if a != b { holds(left_of(a, b), p) == (p.w > 0 and is_left(a, b, p)) }
 }
 
-proof fn reversed_side(a: Point, b: Point, p: Place) {
-  claim side(b, a, p) == -side(a, b, p)
-  claim crossing(b, a, p) == -crossing(a, b, p)
-}
-
 // A triangle only winds around the places that it holds.
 proof fn winds_inside(points: [Point; 3], p: Place) {
   require orientation(points[0], points[1], points[2]) > 0, p.w > 0
@@ -53,25 +48,11 @@ proof fn winds_inside_upward(a: Point, b: Point, c: Point, p: Place) {
     is_left(a, b, p) and is_left(b, c, p) and is_left(c, a, p)
   }
 
-  // The three sides are the place's barycentric coordinates.
+  // How far the place is inside each side gives its barycentric coordinates.
   spec (at_a, at_b, at_c) = (side(b, c, p), side(c, a, p), side(a, b, p))
   spec (up_a, up_b, up_c) = (a.y * p.w - p.y, b.y * p.w - p.y, c.y * p.w - p.y)
   prove at_a + at_b + at_c == orientation(a, b, c) * p.w
-  prove at_a + at_b + at_c > 0
   prove at_a * up_a + at_b * up_b + at_c * up_c == 0
-  balance(at_a, at_b, at_c, up_a, up_b, up_c)
-  prove a.y < b.y
-  prove (up_a < up_c) == (a.y < c.y) and (up_a == up_c) == (a.y == c.y)
-  prove (up_c < up_b) == (c.y < b.y)
-  prove if a.y == c.y { a.x > c.x }
-}
-
-proof fn balance(i: Int, j: Int, k: Int, u: Int, v: Int, w: Int) {
-  require i + j + k > 0, i * u + j * v + k * w == 0, u <= 0 < v
-  claim if w > 0 and k > 0 and j >= 0 { i > 0 }
-  claim if w > 0 { not (k <= 0 and j < 0) }
-  claim if w <= 0 and k > 0 and i >= 0 { j > 0 or (j == 0 and w == 0) }
-  claim if w <= 0 { not (k <= 0 and i < 0) }
 }
 
 // If a wall blocked the line, the point where they cross would be on both sides of `edge` at once.
@@ -84,9 +65,6 @@ proof fn beyond_edge(edge: HalfPlane, wall: Segment, eye: Point, p: Place) {
     spec (u, v) = (wall.from, wall.to)
     spec (eye_side, p_side) = (side(u, v, place_of(eye)), side(u, v, p))
     spec (u_side, v_side) = (side(eye, u, p), side(eye, v, p))
-    prove u_side - v_side == eye_side * p.w - p_side
-    prove eye_side * level(edge, p) - p_side * edge.height(eye)
-      == u_side * edge.height(v) - v_side * edge.height(u)
     all_on_line(
       eye_side,
       p_side,
@@ -98,18 +76,20 @@ proof fn beyond_edge(edge: HalfPlane, wall: Segment, eye: Point, p: Place) {
       edge.height(u),
       edge.height(v),
     )
+
+    // So the edge's line would pass through the eye and both ends of the wall, which aren't in
+    // line.
     prove edge.a * eye_side
       == (v.y - u.y) * (edge.height(u) - edge.height(eye))
         + (eye.y - u.y) * (edge.height(v) - edge.height(u))
+
+    // The same goes for the edge's other coefficient.
     prove edge.b * eye_side
       == (v.x - u.x) * (edge.height(eye) - edge.height(u))
         - (eye.x - u.x) * (edge.height(v) - edge.height(u))
     prove eye_side != 0
-    prove edge.height(u) == 0 and edge.height(v) == 0 and edge.height(eye) == 0
-    prove edge.a * eye_side == 0 and edge.b * eye_side == 0
     zero_factor(edge.a, eye_side)
     zero_factor(edge.b, eye_side)
-    prove edge.a != 0 or edge.b != 0
   }
 }
 

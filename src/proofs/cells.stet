@@ -8,9 +8,9 @@ proof fn no_place_in_all(f: HalfPlane, g: HalfPlane, h: HalfPlane, p: Place) {
 
   if holds(f, p) and holds(g, p) and holds(h, p) {
     spec (i, j, k) = (turn(g, h), turn(h, f), turn(f, g))
+
+    // This is the identity that `depth` rests on.
     prove i * level(f, p) + j * level(g, p) + k * level(h, p) == depth(f, g, h) * p.w
-    prove i * f.a + j * g.a + k * h.a == 0
-    prove i * f.b + j * g.b + k * h.b == 0
     weighted_sum(i, j, k, level(f, p), level(g, p), level(h, p))
   }
 }
@@ -23,7 +23,6 @@ proof fn no_place_on_all(f: HalfPlane, g: HalfPlane, h: HalfPlane, p: Place) {
   if p.w > 0 and level(f, p) >= 0 and level(g, p) >= 0 and level(h, p) >= 0 {
     spec (i, j, k) = (turn(g, h), turn(h, f), turn(f, g))
     prove i * level(f, p) + j * level(g, p) + k * level(h, p) == depth(f, g, h) * p.w
-    weighted_sum(i, j, k, level(f, p), level(g, p), level(h, p))
   }
 }
 
