@@ -23,3 +23,13 @@
 - A volunteer is a point, and sees all the way round and at any distance.
 - A line of sight may graze walls and corners on one side. It can't squeeze between two that touch
   it from opposite sides, since that gap has no width and shows no floor.
+- The same outline always gives the same plan.
+- An outline may repeat its first corner at the end, and may have corners in the middle of a
+  straight wall. Any other repeated corner is refused.
+- Posts and markers are numbered from left to right.
+- Once the count is settled, each post moves to the widest view that the search knows of from which
+  it still sees all that nobody else does.
+- A post's spot is printed exactly: in whole centimeters if that's found, else with up to six
+  decimals, and else as fractions. An area never reads as 0, but as "less than 1 cm²".
+- In a terminal map, `@` covers `X` if they fall on the same character.
+- `--svg` replaces its file, but refuses to replace an outline that's named on the command line.

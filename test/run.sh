@@ -1,7 +1,17 @@
 #!/bin/sh
-# Runs the built program, $PROGRAM, on a small room.
+# Runs the built program, $PROGRAM, on a small room and on a bad one.
 set -eu
 
-printf '0 0\n600 0\n600 200\n200 200\n200 500\n0 500\n' > ell.txt
-"$PROGRAM" ell.txt > out
-grep -qF 'The room has 6 corners' out
+printf '0 0\n1200 0\n1200 300\n1000 300\n1000 100\n200 100\n200 300\n0 300\n' > room.txt
+"$PROGRAM" room.txt --svg plan.svg > out
+grep -qxF 'The whole floor is seen from 2 posts, and that is the minimum.' out
+grep -qF 'Post 2 at (1000, 0)' plan.svg
+
+# The same outline gives the same plan, from a pipe too.
+cat room.txt | "$PROGRAM" | diff out -
+
+code=0
+printf '0 0\n4 4\n4 0\n0 4\n' | "$PROGRAM" > out 2> err || code=$?
+test "$code" = 1
+test ! -s out
+grep -qF 'runs into the wall' err
