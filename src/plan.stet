@@ -49,6 +49,8 @@ pub type Plan {
   }
 
 pub fn Plan.new(take room: Room) -> Plan {
+  claim result.mesh.room.corners == (old room).corners
+
   mesh = Mesh(room)
   first_posts = mesh.corners_colored(mesh.rarest_color())
   var crowd = Crowd(mesh, first_posts)
