@@ -4,7 +4,8 @@ part proofs/audit
 
 import ./cells { Cell, HalfPlane, Spot, all_hold, any_holds, holds, left_of, level, subtract }
 import ./meaning {
-  Place, are_opposite, blocks, crossing, is_floor, outline_walls, place_of, sees, side, winding,
+  Place, are_opposite, blocks, crossing, is_floor, is_in_room, outline_walls, place_of, sees, side,
+  winding,
 }
 import ./mesh { Mesh }
 import ./plane { Point, Segment, orientation }
@@ -196,6 +197,19 @@ fn hides(wall: Segment, eye: Point, spot: Spot) -> Bool {
   front = left_of(wall.from, wall.to)
   front.side_of(spot) * front.height(eye).sign() < 0
     and left_of(eye, wall.from).side_of(spot) * left_of(eye, wall.to).side_of(spot) < 0
+}
+
+// Whether each view's eye is on the floor or on a wall.
+pub fn are_all_in_room(walls: [Segment], views: [View]) -> Bool {
+  claim result == every view in views { is_in_room(walls, place_of(view.eye)) }
+
+  views.all(view => can_stand_at(walls, view.eye))
+}
+
+fn can_stand_at(walls: [Segment], p: Point) -> Bool {
+  claim result == is_in_room(walls, place_of(p))
+
+  is_on_floor(walls, Spot { x: p.x, y: p.y, w: 1 }) or walls.any(wall => wall.has(p))
 }
 
 // Counts the walls that cross a ray going right from the spot: 1 for upward, and -1 for downward.

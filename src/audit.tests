@@ -76,3 +76,17 @@ test "a lone spot has to be on the floor, and out of the others' sight" {
   expect not is_unseen(walls, [point(0, 500)], Spot { x: 500, y: 300, w: 1 })
   expect not is_unseen(walls, [point(0, 500), point(0, 0)], Spot { x: 335, y: 1, w: 1 })
 }
+
+test "one may stand on the floor or on any wall, and nowhere else" {
+  walls = ell().walls()
+  expect can_stand_at(walls, each(point(1, 1), point(600, 100), point(100, 500), point(600, 200)))
+  expect not can_stand_at(walls, each(point(201, 201), point(601, 0), point(0, -1), point(-1, 200)))
+}
+
+test "one may stand at just the whole points that the model has in the room" (sample: Sample) {
+  room = sample.room()
+  for near in model.probes(room) {
+    p = point(Int(near.x / near.w), Int(near.y / near.w))
+    expect can_stand_at(room.walls(), p) == model.is_in_room(room, model.probe_at(p))
+  }
+}

@@ -31,6 +31,21 @@ pub spec fn winding(walls: [Segment], p: Place) -> Int {
 // The floor is what the walls wind around. A place that's exactly on a wall may count or not.
 pub spec fn is_floor(walls: [Segment], p: Place) -> Bool { p.w > 0 and winding(walls, p) != 0 }
 
+pub spec fn is_between(a: Int, middle: Int, b: Int) -> Bool { a <= middle <= b or b <= middle <= a }
+
+// A wall's two ends are part of it.
+pub spec fn lies_on(wall: Segment, p: Place) -> Bool {
+  p.w > 0
+    and side(wall.from, wall.to, p) == 0
+    and is_between(wall.from.x * p.w, p.x, wall.to.x * p.w)
+    and is_between(wall.from.y * p.w, p.y, wall.to.y * p.w)
+}
+
+// One may stand on the floor, or right against a wall.
+pub spec fn is_in_room(walls: [Segment], p: Place) -> Bool {
+  is_floor(walls, p) or any wall in walls { lies_on(wall, p) }
+}
+
 pub spec fn are_opposite(a: Int, b: Int) -> Bool { a < 0 < b or b < 0 < a }
 
 // Whether the wall cuts right across the line from the eye to `p`. A line that leaves the room

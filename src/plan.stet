@@ -5,7 +5,7 @@ import ./cells { Cell, Spot }
 import ./crowd { Crowd }
 import ./evidence
 import ./exchange { Exchanger }
-import ./meaning { Place, is_floor, outline_walls, sees }
+import ./meaning { Place, is_floor, is_in_room, outline_walls, place_of, sees }
 import ./mesh { Mesh }
 import ./plane { Point }
 import ./room { Room }
@@ -41,6 +41,13 @@ pub type Plan {
           == (j == i)
       }
   }
+  // Every post and every marker is in the room.
+  claim every post in @posts {
+    is_in_room(outline_walls(@mesh.room.corners), place_of(post.view.eye))
+  }
+  claim every marker in @markers {
+    is_in_room(outline_walls(@mesh.room.corners), place_of(marker.eye))
+  }
   // No point is in two markers' views.
   claim every p: Place {
     every i in 0..@markers.size {
@@ -60,11 +67,14 @@ pub fn Plan.new(take room: Room) -> Plan {
 
   posts = list_posts(mesh, crowd)
   views = posts.map(post => post.view)
+  walls = mesh.room.walls()
+  if not audit.are_all_in_room(walls, views) { panic("a post is outside the room") }
   if not audit.sees_whole_floor(mesh, views) { panic("the posts leave some floor unseen") }
-  if not audit.needs_everyone(mesh.room.walls(), views, posts.map(post => post.lone_spot)) {
+  if not audit.needs_everyone(walls, views, posts.map(post => post.lone_spot)) {
     panic("a post is spare")
   }
 
+  if not audit.are_all_in_room(walls, markers) { panic("a marker is outside the room") }
   if not audit.are_all_apart(markers) { panic("one point sees two markers") }
   if markers.size > posts.size { panic("the lower bound is above the count") }
 

@@ -1,4 +1,5 @@
 // Exact geometry in the plane. Nothing here rounds.
+import ./meaning { lies_on, place_of }
 
 // This is 100 km. It keeps every product of coordinates well inside an i128.
 pub const max_coordinate = 10_000_000
@@ -22,6 +23,8 @@ pub fn orientation(a: Point, b: Point, c: Point) -> Int {
 }
 
 pub fn Segment.has(self, p: Point) -> Bool {
+  claim result == lies_on(self, place_of(p))
+
   min(@from.x, @to.x) <= p.x <= max(@from.x, @to.x)
     and min(@from.y, @to.y) <= p.y <= max(@from.y, @to.y)
     and orientation(@from, @to, p) == 0
