@@ -73,3 +73,36 @@ pub fn touches(cells: [Cell], target: Probe) -> Bool {
 pub fn is_inside(cells: [Cell], target: Probe) -> Bool {
   cells.any(cell => cell.edges.all(h => target.x * h.a + target.y * h.b + target.w * h.c > 0))
 }
+
+// Whether each wall shares one point with the wall before it and the wall after it, and none with
+// any other.
+pub fn is_simple(corners: [Point]) -> Bool {
+  count = corners.size
+  if count < 3 or (any i in 0..count { corners[i] == corners[(i + 1) % count] }) { return false }
+  every i in 0..count {
+    every j in 0..i {
+      shared = shared_points(corners[i], corners[(i + 1) % count], corners[j], corners[j + 1])
+      shared == if i - j == 1 or i - j == count - 1 { :one } else { :nothing }
+    }
+  }
+}
+
+type Shared = nothing | one | many
+
+// Solves a + s * (b - a) = c + t * (d - c), for s and t from 0 to 1.
+fn shared_points(a: Point, b: Point, c: Point, d: Point) -> Shared {
+  (ux, uy, vx, vy) = (b.x - a.x, b.y - a.y, d.x - c.x, d.y - c.y)
+  (gap_x, gap_y) = (c.x - a.x, c.y - a.y)
+  (s, t, whole) = (gap_x * vy - gap_y * vx, gap_x * uy - gap_y * ux, ux * vy - uy * vx)
+  if whole != 0 {
+    is_within = [s, t].all(part => 0 <= part * whole.sign() <= whole.abs())
+    return if is_within { :one } else { :nothing }
+  }
+
+  if t != 0 { return :nothing }
+
+  // They're on one line, so measure along it from `a`.
+  (at_c, at_d) = (gap_x * ux + gap_y * uy, (gap_x + vx) * ux + (gap_y + vy) * uy)
+  overlap = min(max(at_c, at_d), ux * ux + uy * uy) - max(min(at_c, at_d), 0)
+  if overlap < 0 { :nothing } else if overlap == 0 { :one } else { :many }
+}
