@@ -41,6 +41,30 @@ pub spec fn lies_on(wall: Segment, p: Place) -> Bool {
     and is_between(wall.from.y * p.w, p.y, wall.to.y * p.w)
 }
 
+pub spec fn is_at(p: Place, corner: Point) -> Bool {
+  p.x == corner.x * p.w and p.y == corner.y * p.w
+}
+
+// Whether two walls share no place, other than a corner where one ends and the other starts.
+pub spec fn keep_apart(a: Segment, b: Segment) -> Bool {
+  every p: Place {
+    if lies_on(a, p) and lies_on(b, p) {
+      (a.to == b.from and is_at(p, a.to)) or (b.to == a.from and is_at(p, b.to))
+    }
+  }
+}
+
+// An outline is a room if it has three corners or more, and never crosses or touches itself.
+pub spec fn is_room(corners: [Point]) -> Bool {
+  corners.size >= 3 and every i in 0..corners.size {
+    every j in 0..corners.size {
+      i == j
+        or (corners[i] != corners[j]
+          and keep_apart(outline_walls(corners)[i], outline_walls(corners)[j]))
+    }
+  }
+}
+
 // One may stand on the floor, or right against a wall.
 pub spec fn is_in_room(walls: [Segment], p: Place) -> Bool {
   is_floor(walls, p) or any wall in walls { lies_on(wall, p) }

@@ -1,5 +1,7 @@
 // Exact geometry in the plane. Nothing here rounds.
-import ./meaning { lies_on, place_of }
+part proofs/plane
+
+import ./meaning { Place, are_opposite, is_at, is_between, lies_on, place_of, side }
 
 // This is 100 km. It keeps every product of coordinates well inside an i128.
 pub const max_coordinate = 10_000_000
@@ -32,14 +34,28 @@ pub fn Segment.has(self, p: Point) -> Bool {
 
 // Whether the other segment's ends are strictly on opposite sides of this one's line.
 fn Segment.splits(self, other: Segment) -> Bool {
+  claim result == straddles(other, self)
+
   orientation(@from, @to, other.from).sign() * orientation(@from, @to, other.to).sign() < 0
 }
 
 // Whether the two share any point, even an end.
 pub fn Segment.touches(self, other: Segment) -> Bool {
+  claim result == any p: Place { lies_on(self, p) and lies_on(other, p) }
+
+  proof touching_is_sharing(self, other)
   (@splits(other) and other.splits(self))
     or @has(other.from)
     or @has(other.to)
     or other.has(@from)
     or other.has(@to)
+}
+
+// Whether the next segment shares more with this one than the corner between them.
+pub fn Segment.is_folded_back_by(self, next: Segment) -> Bool {
+  proved require @to == next.from, @from != @to, next.from != next.to
+  claim result == any p: Place { lies_on(self, p) and lies_on(next, p) and not is_at(p, @to) }
+
+  proof folding_is_sharing(self, next)
+  @has(next.to) or next.has(@from)
 }

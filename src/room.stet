@@ -1,10 +1,13 @@
 // A room, and how its outline is read.
-import ./meaning { outline_walls }
+part proofs/room
+
+import ./meaning { Place, is_room, keep_apart, lies_on, outline_walls }
 import ./plane { Coordinate, Point, Segment, max_coordinate, orientation }
 
 // An outline that never touches itself. It runs counterclockwise, so the floor is on the left of
 // every wall.
 pub type Room { pub readonly corners: List<Point> }
+  claim is_room(@corners)
 
 pub type BadOutline =
   | not_a_corner(line: Int)
@@ -55,40 +58,73 @@ fn parse_coordinate(field: Str, line: Int) -> Coordinate {
 
 // The outline may run either way round, and may repeat its first corner at the end.
 pub fn Room.new(outline: [Point]) -> Room {
+  // Every room is accepted, and nothing else is.
+  claim succeeds == is_room(listed_corners(outline))
+  claim if succeeds {
+    result.corners == listed_corners(outline)
+      or result.corners == turned_round(listed_corners(outline))
+  }
+
   var corners = copy outline
   if corners.size > 1 and corners.first() == corners.last() { _ = corners.pop() }
   if corners.size < 3 { fail BadOutline.too_few_corners }
+
+  refuse_repeated_corners(corners)
+  refuse_meeting_walls(walls_of(corners))
+  proof turning_keeps_a_room(corners)
+  if signed_double_area(corners) < 0 { corners[1..].reverse() }
+  Room { corners }
+}
+
+pub spec fn listed_corners(outline: [Point]) -> [Point] {
+  is_closed = outline.size > 1 and outline[0] == outline[outline.size - 1]
+  if is_closed { outline[..outline.size - 1] } else { outline }
+}
+
+pub spec fn turned_round(corners: [Point]) -> [Point] {
+  if corners.is_empty() { corners } else { corners[..1] + corners[1..].reversed() }
+}
+
+fn refuse_repeated_corners(corners: [Point]) {
+  claim succeeds == every i in 0..corners.size {
+    every j in 0..i { corners[i] != corners[j] }
+  }
 
   var listed = Set<Point>()
   for corner in corners {
     if not listed.add(corner) { fail BadOutline.repeated_corner(corner) }
   }
-
-  refuse_meeting_walls(walls_of(corners))
-  if signed_double_area(corners) < 0 { corners[1..].reverse() }
-  Room { corners }
 }
 
 fn refuse_meeting_walls(walls: [Segment]) {
+  proved require every wall in walls { wall.from != wall.to }
+  proved require every a in walls {
+    every b in walls { a.from != b.to or a.to != b.from }
+  }
+
+  claim succeeds == every i in 0..walls.size {
+    every j in i + 1..walls.size { keep_apart(walls[i], walls[j]) }
+  }
+
   for i, wall in walls {
     for other in walls[i + 1..] {
-      meet = if wall.to == other.from {
-        folds_back(wall, other)
-      } else if other.to == wall.from {
-        folds_back(other, wall)
-      } else {
-        wall.touches(other)
-      }
-
-      if meet { fail BadOutline.walls_meet(wall, other) }
+      if meet(wall, other) { fail BadOutline.walls_meet(wall, other) }
     }
   }
 }
 
-// Whether a wall and the next one share more than the corner between them.
-fn folds_back(wall: Segment, next: Segment) -> Bool { wall.has(next.to) or next.has(wall.from) }
+fn meet(a: Segment, b: Segment) -> Bool {
+  proved require a.from != a.to, b.from != b.to, a.from != b.to or a.to != b.from
+  claim result == not keep_apart(a, b)
+
+  if a.to == b.from { return a.is_folded_back_by(b) }
+  if b.to == a.from { return b.is_folded_back_by(a) }
+  a.touches(b)
+}
 
 fn walls_of(corners: [Point]) -> List<Segment> {
+  claim result == outline_walls(corners)
+
   List.filled_by(corners.size, i => Segment {
     from: corners[i],
     to: corners[(i + 1) % corners.size],
