@@ -4,8 +4,8 @@ part proofs/audit
 
 import ./cells { Cell, HalfPlane, Spot, all_hold, any_holds, holds, left_of, level, subtract }
 import ./meaning {
-  Place, are_opposite, blocks, crossing, is_floor, is_in_room, outline_walls, place_of, sees, side,
-  winding,
+  Place, are_opposite, bearing, blocks, crossing, is_floor, is_in_room, outline_walls, place_of,
+  sees, side, winding,
 }
 import ./mesh { Mesh }
 import ./plane { Point, Segment, orientation }
@@ -14,7 +14,9 @@ import ./sight { View }
 pub fn sees_whole_floor(mesh: Mesh, views: [View]) -> Bool {
   claim every p: Place {
     if result and is_floor(outline_walls(mesh.room.corners), p) {
-      any view in views { sees(outline_walls(mesh.room.corners), view.eye, p) }
+      any view in views {
+        sees(outline_walls(mesh.room.corners), place_of(view.eye), p)
+      }
     }
   }
 
@@ -93,7 +95,7 @@ fn take_side(edit border: List<Segment>, from: Point, to: Point) {
 // Whether the eye is in the sector or on its edge, and no wall comes between it and the rest.
 fn is_in_plain_sight(walls: [Segment], eye: Point, sector: Cell) -> Bool {
   claim every p: Place {
-    if result and all_hold(sector.edges, p) { sees(walls, eye, p) }
+    if result and all_hold(sector.edges, p) { sees(walls, place_of(eye), p) }
   }
 
   sector.edges.all(edge => edge.height(eye) >= 0)
@@ -104,13 +106,13 @@ fn is_in_plain_sight(walls: [Segment], eye: Point, sector: Cell) -> Bool {
 fn stays_clear(wall: Segment, eye: Point, sector: Cell) -> Bool {
   proved require every edge in sector.edges { edge.height(eye) >= 0 }
   claim every p: Place {
-    if result and all_hold(sector.edges, p) { not blocks(wall, eye, p) }
+    if result and all_hold(sector.edges, p) { not blocks(wall, place_of(eye), p) }
   }
 
   for edge in sector.edges {
     if edge.height(wall.from) <= 0 and edge.height(wall.to) <= 0 {
       prove every p: Place {
-        if holds(edge, p) { not blocks(wall, eye, p) }
+        if holds(edge, p) { not blocks(wall, place_of(eye), p) }
       } by {
         beyond_edge(edge, wall, eye, p)
       }
@@ -148,8 +150,9 @@ fn is_covered(floor: Cell, triangle: Int, views: [View]) -> Bool {
 
 // Whether the place is on the floor, and no post sees it other than `post`.
 pub spec fn is_lone(walls: [Segment], views: [View], post: Int, p: Place) -> Bool {
-  is_floor(walls, p)
-    and every other in 0..views.size { other == post or not sees(walls, views[other].eye, p) }
+  is_floor(walls, p) and every other in 0..views.size {
+    other == post or not sees(walls, place_of(views[other].eye), p)
+  }
 }
 
 // Whether each post has a spot on the floor that none of the others sees.
@@ -172,7 +175,8 @@ pub fn needs_everyone(walls: [Segment], views: [View], spots: [Spot]) -> Bool {
 // Whether the spot is on the floor, and a wall cuts right across each eye's line to it.
 pub fn is_unseen(walls: [Segment], eyes: [Point], spot: Spot) -> Bool {
   claim if result {
-    is_floor(walls, spot.place()) and every eye in eyes { not sees(walls, eye, spot.place()) }
+    is_floor(walls, spot.place())
+      and every eye in eyes { not sees(walls, place_of(eye), spot.place()) }
   }
 
   if not is_on_floor(walls, spot) { return false }
@@ -181,7 +185,7 @@ pub fn is_unseen(walls: [Segment], eyes: [Point], spot: Spot) -> Bool {
   var screens = List<Segment>()
   for at, eye in eyes {
     invariant every screen in screens { walls.has(screen) }
-    invariant every done in eyes[..at] { not sees(walls, done, spot.place()) }
+    invariant every done in eyes[..at] { not sees(walls, place_of(done), spot.place()) }
 
     if screens.any(wall => hides(wall, eye, spot)) { continue }
     screens.push(walls.first_where(wall => hides(wall, eye, spot)) else return false)
@@ -191,7 +195,7 @@ pub fn is_unseen(walls: [Segment], eyes: [Point], spot: Spot) -> Bool {
 }
 
 fn hides(wall: Segment, eye: Point, spot: Spot) -> Bool {
-  claim if result { blocks(wall, eye, spot.place()) }
+  claim if result { blocks(wall, place_of(eye), spot.place()) }
 
   if eye == wall.from or eye == wall.to { return false }
   front = left_of(wall.from, wall.to)

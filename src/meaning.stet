@@ -72,13 +72,20 @@ pub spec fn is_in_room(walls: [Segment], p: Place) -> Bool {
 
 pub spec fn are_opposite(a: Int, b: Int) -> Bool { a < 0 < b or b < 0 < a }
 
-// Whether the wall cuts right across the line from the eye to `p`. A line that leaves the room
-// exactly through a corner isn't cut, but lines right beside it are, so that can't hide any floor.
-pub spec fn blocks(wall: Segment, eye: Point, p: Place) -> Bool {
-  are_opposite(side(wall.from, wall.to, place_of(eye)), side(wall.from, wall.to, p))
-    and are_opposite(side(eye, wall.from, p), side(eye, wall.to, p))
+// This is `side` for a line that starts at any place, and not just at a whole centimeter.
+pub spec fn bearing(eye: Place, corner: Point, p: Place) -> Int {
+  (corner.x * eye.w - eye.x) * p.y
+    - (corner.y * eye.w - eye.y) * p.x
+    + (eye.x * corner.y - eye.y * corner.x) * p.w
 }
 
-pub spec fn sees(walls: [Segment], eye: Point, p: Place) -> Bool {
+// Whether the wall cuts right across the line from the eye to `p`. A line that leaves the room
+// exactly through a corner isn't cut, but lines right beside it are, so that can't hide any floor.
+pub spec fn blocks(wall: Segment, eye: Place, p: Place) -> Bool {
+  are_opposite(side(wall.from, wall.to, eye), side(wall.from, wall.to, p))
+    and are_opposite(bearing(eye, wall.from, p), bearing(eye, wall.to, p))
+}
+
+pub spec fn sees(walls: [Segment], eye: Place, p: Place) -> Bool {
   every wall in walls { not blocks(wall, eye, p) }
 }

@@ -30,15 +30,20 @@ pub type Plan {
   // Every point of the floor is seen from some post.
   claim every p: Place {
     if is_floor(outline_walls(@mesh.room.corners), p) {
-      any post in @posts { sees(outline_walls(@mesh.room.corners), post.view.eye, p) }
+      any post in @posts {
+        sees(outline_walls(@mesh.room.corners), place_of(post.view.eye), p)
+      }
     }
   }
   // Each post's lone spot is on the floor, and is seen from that post and from no other.
   claim every i in 0..@posts.size {
     is_floor(outline_walls(@mesh.room.corners), @posts[i].lone_spot.place())
       and every j in 0..@posts.size {
-        sees(outline_walls(@mesh.room.corners), @posts[j].view.eye, @posts[i].lone_spot.place())
-          == (j == i)
+        sees(
+          outline_walls(@mesh.room.corners),
+          place_of(@posts[j].view.eye),
+          @posts[i].lone_spot.place(),
+        ) == (j == i)
       }
   }
   // Every post and every marker is in the room.

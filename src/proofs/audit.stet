@@ -59,9 +59,9 @@ proof fn winds_inside_upward(a: Point, b: Point, c: Point, p: Place) {
 proof fn beyond_edge(edge: HalfPlane, wall: Segment, eye: Point, p: Place) {
   require edge.height(wall.from) <= 0, edge.height(wall.to) <= 0, edge.height(eye) >= 0
   require holds(edge, p)
-  claim not blocks(wall, eye, p)
+  claim not blocks(wall, place_of(eye), p)
 
-  if blocks(wall, eye, p) {
+  if blocks(wall, place_of(eye), p) {
     spec (u, v) = (wall.from, wall.to)
     spec (eye_side, p_side) = (side(u, v, place_of(eye)), side(u, v, p))
     spec (u_side, v_side) = (side(eye, u, p), side(eye, v, p))
