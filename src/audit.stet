@@ -10,6 +10,7 @@ import ./meaning {
 import ./mesh { Mesh }
 import ./plane { Point, Segment, orientation }
 import ./sight { View }
+import ./tiling { floor_is_triangles, is_left, tiles_floor, triangle_holds }
 
 pub fn sees_whole_floor(mesh: Mesh, views: [View]) -> Bool {
   claim every p: Place {
@@ -23,6 +24,14 @@ pub fn sees_whole_floor(mesh: Mesh, views: [View]) -> Bool {
   walls = mesh.room.walls()
   triangles = List.filled_by(mesh.triangles.size, i => mesh.points(i))
   if not tiles_floor(walls, triangles) { return false }
+  prove every p: Place {
+    if is_floor(walls, p) {
+      any points in triangles { triangle_holds(points, p) }
+    }
+  } by {
+    floor_is_triangles(walls, triangles, p)
+  }
+
   if not views.all(view => view.fan.all(sector => is_in_plain_sight(walls, view.eye, sector))) {
     return false
   }
@@ -46,50 +55,6 @@ pub fn sees_whole_floor(mesh: Mesh, views: [View]) -> Bool {
   }
 
   true
-}
-
-// Whether the triangles' sides add up to the walls, once sides that face each other have canceled.
-fn tiles_floor(walls: [Segment], triangles: [[Point; 3]]) -> Bool {
-  claim every p: Place {
-    if result and is_floor(walls, p) {
-      any points in triangles { triangle_holds(points, p) }
-    }
-  }
-
-  var border = copy walls
-  for at, points in triangles {
-    invariant every p: Place {
-      p.w <= 0
-        or winding(border, p) == winding(walls, p)
-        or any done in triangles[..at] { triangle_holds(done, p) }
-    }
-
-    [a, b, c] = points
-    if orientation(a, b, c) <= 0 { return false }
-    prove every p: Place {
-      if p.w > 0 and triangle_winding(points, p) != 0 { triangle_holds(points, p) }
-    } by {
-      winds_inside(points, p)
-    }
-
-    take_side(edit border, a, b)
-    take_side(edit border, b, c)
-    take_side(edit border, c, a)
-  }
-
-  border.is_empty()
-}
-
-fn take_side(edit border: List<Segment>, from: Point, to: Point) {
-  claim every p: Place {
-    winding(border, p) == winding(old border, p) - crossing(from, to, p)
-  }
-
-  if border.find(Segment { from, to }) is some(at) {
-    _ = border.remove(at)
-  } else {
-    border.push(Segment { from: to, to: from })
-  }
 }
 
 // Whether the eye is in the sector or on its edge, and no wall comes between it and the rest.

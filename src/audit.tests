@@ -50,14 +50,6 @@ test "a view that goes through a wall is refused" {
   expect not sees_whole_floor(mesh, [View { ..honest, eye: point(600, 0), fan: [everything] }])
 }
 
-test "triangles that leave out some floor are refused" {
-  mesh = Mesh(ell())
-  triangles = List.filled_by(4, i => mesh.points(i))
-  expect tiles_floor(mesh.room.walls(), triangles)
-  expect not tiles_floor(mesh.room.walls(), triangles[1..])
-  expect not tiles_floor(mesh.room.walls(), triangles[1..] + triangles[1..2])
-}
-
 test "the corners of each color pass, and fail without a post that has a duty" (sample: Sample) {
   mesh = Mesh(sample.room())
   for color in Color.all {

@@ -79,6 +79,14 @@ pub spec fn bearing(eye: Place, corner: Point, p: Place) -> Int {
     + (eye.x * corner.y - eye.y * corner.x) * p.w
 }
 
+// Whether the place is on no line through two whole points. That leaves out every wall and every
+// edge of a shadow, where sight is a matter of definition. The lines have no area between them.
+pub spec fn is_off_lines(p: Place) -> Bool {
+  p.w > 0 and every a: Point {
+    every b: Point { a == b or side(a, b, p) != 0 }
+  }
+}
+
 // Whether the wall cuts right across the line from the eye to `p`. A line that leaves the room
 // exactly through a corner isn't cut, but lines right beside it are, so that can't hide any floor.
 pub spec fn blocks(wall: Segment, eye: Place, p: Place) -> Bool {
