@@ -1,94 +1,57 @@
 // The final check of a plan. It goes back to the walls, and takes neither the triangles nor the
 // views on trust.
-part proofs/audit
+part view_audit, proofs/audit
 
 import ./cells { Cell, HalfPlane, Spot, all_hold, any_holds, holds, left_of, level, subtract }
 import ./meaning {
-  Place, are_opposite, bearing, blocks, crossing, is_floor, is_in_room, outline_walls, place_of,
+  Place, are_opposite, bearing, blocks, crossing, is_floor, is_in_room, is_off_lines, place_of,
   sees, side, winding,
 }
-import ./mesh { Mesh }
-import ./plane { Point, Segment, orientation }
+import ./mesh { triangle_has }
+import ./nearness { near, near_level, near_sides, point_size }
+import ./plane { Point, Segment }
 import ./sight { View }
-import ./tiling { floor_is_triangles, is_left, tiles_floor, triangle_holds }
+import ./tiling {
+  Tiling, floor_is_triangles, is_left, sight_stays_on_floor, starts_in, starts_left, triangle_holds,
+}
 
-pub fn sees_whole_floor(mesh: Mesh, views: [View]) -> Bool {
+pub fn sees_whole_floor(floor: Tiling, views: [View]) -> Bool {
+  proved require every view in views { is_true(floor, view) }
   claim every p: Place {
-    if result and is_floor(outline_walls(mesh.room.corners), p) {
-      any view in views {
-        sees(outline_walls(mesh.room.corners), place_of(view.eye), p)
-      }
+    if result and is_floor(floor.walls, p) {
+      any view in views { sees(floor.walls, place_of(view.eye), p) }
     }
   }
 
-  walls = mesh.room.walls()
-  triangles = List.filled_by(mesh.triangles.size, i => mesh.points(i))
-  if not tiles_floor(walls, triangles) { return false }
-  prove every p: Place {
-    if is_floor(walls, p) {
-      any points in triangles { triangle_holds(points, p) }
-    }
-  } by {
-    floor_is_triangles(walls, triangles, p)
-  }
-
-  if not views.all(view => view.fan.all(sector => is_in_plain_sight(walls, view.eye, sector))) {
-    return false
-  }
-
-  for i, points in triangles {
+  for i, points in floor.triangles {
     invariant every p: Place {
-      if p.w > 0 and (any done in triangles[..i] { triangle_holds(done, p) }) {
+      if p.w > 0 and (any done in floor.triangles[..i] { triangle_holds(done, p) }) {
         is_in_a_fan(views, p)
       }
     }
 
-    floor = cells.triangle(points)
-    if not is_covered(floor, i, views) { return false }
-    prove every p: Place {
-      if p.w > 0 and triangle_holds(points, p) { all_hold(floor.edges, p) }
-    } by {
-      level_is_side(points[0], points[1], p)
-      level_is_side(points[1], points[2], p)
-      level_is_side(points[2], points[0], p)
-    }
+    if not is_covered(tile(points), i, views) { return false }
+  }
+
+  prove every p: Place {
+    if is_floor(floor.walls, p) { is_in_a_fan(views, p) }
+  } by {
+    floor_is_triangles(floor.walls, floor.triangles, p)
   }
 
   true
 }
 
-// Whether the eye is in the sector or on its edge, and no wall comes between it and the rest.
-fn is_in_plain_sight(walls: [Segment], eye: Point, sector: Cell) -> Bool {
+fn tile(points: [Point; 3]) -> Cell {
   claim every p: Place {
-    if result and all_hold(sector.edges, p) { sees(walls, place_of(eye), p) }
+    all_hold(result.edges, p) == (p.w > 0 and triangle_holds(points, p))
+  } by {
+    level_is_side(points[0], points[1], p)
+    level_is_side(points[1], points[2], p)
+    level_is_side(points[2], points[0], p)
   }
 
-  sector.edges.all(edge => edge.height(eye) >= 0)
-    and walls.all(wall => stays_clear(wall, eye, sector))
-}
-
-// Either one of the sector's edges or the wall's own line has to separate the two.
-fn stays_clear(wall: Segment, eye: Point, sector: Cell) -> Bool {
-  proved require every edge in sector.edges { edge.height(eye) >= 0 }
-  claim every p: Place {
-    if result and all_hold(sector.edges, p) { not blocks(wall, place_of(eye), p) }
-  }
-
-  for edge in sector.edges {
-    if edge.height(wall.from) <= 0 and edge.height(wall.to) <= 0 {
-      prove every p: Place {
-        if holds(edge, p) { not blocks(wall, place_of(eye), p) }
-      } by {
-        beyond_edge(edge, wall, eye, p)
-      }
-
-      return true
-    }
-  }
-
-  front = left_of(wall.from, wall.to)
-  (front.height(eye) >= 0 and sector.misses(front.flipped()))
-    or (front.height(eye) <= 0 and sector.misses(front))
+  cells.triangle(points)
 }
 
 // The triangle's number only serves to skip the views that don't reach it.

@@ -1,5 +1,5 @@
 import ./crowd { Crowd }
-import ./mesh { Color }
+import ./mesh { Color, Mesh }
 import ./model
 import ./plane { point }
 import ./room { Room }
@@ -7,7 +7,8 @@ import ./samples { Sample, ell, pinwheel, room_of }
 
 fn passes(room: Room, eyes: [Point]) -> Bool {
   mesh = Mesh(room)
-  sees_whole_floor(mesh, Crowd(mesh, eyes).views.values())
+  (floor, views) = (Tiling(mesh), Crowd(mesh, eyes).views.values())
+  are_true_views(floor, views) and sees_whole_floor(floor, views)
 }
 
 test "an L needs a post that sees into both arms" {
@@ -44,10 +45,62 @@ test "a sliver that's a nanometer wide isn't overlooked" {
 test "a view that goes through a wall is refused" {
   mesh = Mesh(ell())
   honest = sight.view_from(mesh, point(200, 200)) else panic("a corner is inside")
-  expect not sees_whole_floor(mesh, [View { ..honest, eye: point(600, 0) }])
+  expect not are_true_views(Tiling(mesh), [View { ..honest, eye: point(600, 0) }])
 
   everything = cells.triangle([point(600, 0), point(0, 5000), point(-5000, -5000)])
-  expect not sees_whole_floor(mesh, [View { ..honest, eye: point(600, 0), fan: [everything] }])
+  expect not are_true_views(Tiling(mesh), [
+    View { ..honest, eye: point(600, 0), fan: [everything], walls: [0] },
+  ])
+}
+
+test "a view that looks outward from its own wall is refused" {
+  mesh = Mesh(ell())
+  var view = sight.view_from(mesh, point(300, 200)) else panic("a wall is inside")
+  view.fan.push(cells.triangle([point(200, 500), point(300, 200), point(400, 500)]))
+  view.walls.push(3)
+  expect not is_true_view(Tiling(mesh), view)
+
+  // This one does end at a wall, but from behind.
+  view.fan[view.fan.size - 1] = cells.triangle([point(300, 200), point(200, 500), point(200, 300)])
+  expect not is_true_view(Tiling(mesh), view)
+}
+
+test "a view from outside the room is refused, even if it's empty" {
+  outside = View { eye: point(300, 300), glimpses: [], fan: [], walls: [], corners: [] }
+  expect not is_true_view(Tiling(Mesh(ell())), outside)
+}
+
+test "a view that lacks a sliver is refused, however thin" {
+  // The short wall is seen nearly edge on, through a wedge that's under a nanometer wide.
+  far = plane.max_coordinate
+  mesh = Mesh(room_of([(0, 0), (far, 0), (far - 1, far - 2), (far, far - 1), (0, far)]))
+  var view = sight.view_from(mesh, point(0, 0)) else panic("a corner is inside")
+  expect is_true_view(Tiling(mesh), view)
+
+  sliver = view.walls.find(2) else panic("the short wall is in sight")
+  _ = view.fan.remove(sliver)
+  _ = view.walls.remove(sliver)
+  expect not is_true_view(Tiling(mesh), view)
+}
+
+test "each view passes, and none with a part left out or cut short" (sample: Sample, choice: u16) {
+  mesh = Mesh(sample.room())
+  (floor, targets) = (Tiling(mesh), model.probes(mesh.room))
+  target = targets[Int(choice) % targets.size]
+  for eye in mesh.room.corners + [point(Int(target.x / target.w), Int(target.y / target.w))] {
+    view = sight.view_from(mesh, eye) else continue
+    expect is_true_view(floor, view)
+    for i, sector in view.fan {
+      var lacking = copy view
+      _ = lacking.fan.remove(i)
+      _ = lacking.walls.remove(i)
+      expect not is_true_view(floor, lacking)
+
+      var short = copy view
+      short.fan[i].edges[1] = HalfPlane { ..sector.edges[1], c: sector.edges[1].c - 1 }
+      expect not is_true_view(floor, short)
+    }
+  }
 }
 
 test "the corners of each color pass, and fail without a post that has a duty" (sample: Sample) {

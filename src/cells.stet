@@ -124,7 +124,13 @@ pub fn Cell.is_apart_from(self, other: Cell) -> Bool {
   other.edges.any(edge => @avoids(edge)) or @edges.any(edge => other.avoids(edge))
 }
 
-pub fn Cell.is_within(self, region: [HalfPlane]) -> Bool { region.all(h => @misses(h.flipped())) }
+pub fn Cell.is_within(self, region: [HalfPlane]) -> Bool {
+  claim every p: Place {
+    if result and all_hold(@edges, p) { all_hold(region, p) }
+  }
+
+  region.all(h => @misses(h.flipped()))
+}
 
 // Returns the part of the cell that's inside `h`, if that has any area.
 pub fn Cell.clip(self, h: HalfPlane) -> Cell? {

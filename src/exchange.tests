@@ -1,6 +1,7 @@
 import ./audit
 import ./plane { point }
 import ./samples { Sample, ell, room_of }
+import ./tiling { Tiling }
 
 fn exchange_posts(mesh: Mesh, edit posts: Crowd) {
   var exchanger = Exchanger(mesh, posts)
@@ -43,6 +44,7 @@ test "exchanges keep the floor seen, add no post and leave none spare" (sample: 
   before = posts.views.size
   exchange_posts(mesh, edit posts)
   expect posts.views.size <= before
-  expect audit.sees_whole_floor(mesh, posts.views.values())
+  expect audit.are_true_views(Tiling(mesh), posts.views.values())
+  expect audit.sees_whole_floor(Tiling(mesh), posts.views.values())
   expect posts.views.all((post, _) => not posts.duty(mesh, post).is_empty())
 }

@@ -1,5 +1,5 @@
 // Makes a plan for a room, and has it audited.
-import ./audit
+import ./audit { is_view_from }
 import ./bound { Packing }
 import ./cells { Cell, Spot }
 import ./crowd { Crowd }
@@ -10,6 +10,7 @@ import ./mesh { Mesh }
 import ./plane { Point }
 import ./room { Room }
 import ./sight { View }
+import ./tiling { Tiling }
 
 // The search gives up after this many rounds that neither save a post nor add a marker.
 const patience = 60
@@ -53,6 +54,13 @@ pub type Plan {
   claim every marker in @markers {
     is_in_room(outline_walls(@mesh.room.corners), place_of(marker.eye))
   }
+  // A view is all of the floor that's seen from its post or its marker, and no more.
+  claim every post in @posts {
+    is_view_from(outline_walls(@mesh.room.corners), post.view.eye, post.view.fan)
+  }
+  claim every marker in @markers {
+    is_view_from(outline_walls(@mesh.room.corners), marker.eye, marker.fan)
+  }
   // No point is in two markers' views.
   claim every p: Place {
     every i in 0..@markers.size {
@@ -72,14 +80,16 @@ pub fn Plan.new(take room: Room) -> Plan {
 
   posts = list_posts(mesh, crowd)
   views = posts.map(post => post.view)
-  walls = mesh.room.walls()
-  if not audit.are_all_in_room(walls, views) { panic("a post is outside the room") }
-  if not audit.sees_whole_floor(mesh, views) { panic("the posts leave some floor unseen") }
-  if not audit.needs_everyone(walls, views, posts.map(post => post.lone_spot)) {
+  floor = Tiling(mesh)
+  if not audit.are_all_in_room(floor.walls, views) { panic("a post is outside the room") }
+  if not audit.are_true_views(floor, views) { panic("a post's view is wrong") }
+  if not audit.sees_whole_floor(floor, views) { panic("the posts leave some floor unseen") }
+  if not audit.needs_everyone(floor.walls, views, posts.map(post => post.lone_spot)) {
     panic("a post is spare")
   }
 
-  if not audit.are_all_in_room(walls, markers) { panic("a marker is outside the room") }
+  if not audit.are_all_in_room(floor.walls, markers) { panic("a marker is outside the room") }
+  if not audit.are_true_views(floor, markers) { panic("a marker's view is wrong") }
   if not audit.are_all_apart(markers) { panic("one point sees two markers") }
   if markers.size > posts.size { panic("the lower bound is above the count") }
 

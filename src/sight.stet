@@ -12,6 +12,7 @@ pub data View {
   eye: Point,
   glimpses: List<Glimpse>,  // at most one for each triangle
   fan: List<Cell>,          // triangles that reach from the eye to a wall
+  walls: List<Int>,         // for each of those, the wall that it reaches
   corners: List<Int>,       // the room's corners that are in sight
 }
 
@@ -25,7 +26,7 @@ data Beam { triangle: Int, side: Int, right: Point, left: Point }
 // Follows beams from triangle to triangle until they reach walls. The room has no pillars, so
 // there's only one way into each triangle. Returns none if the eye is outside the room.
 pub fn view_from(mesh: Mesh, eye: Point) -> View? {
-  var view = View { eye, glimpses: [], fan: [], corners: [] }, beams = List<Beam>()
+  var view = View { eye, glimpses: [], fan: [], walls: [], corners: [] }, beams = List<Beam>()
   for triangle in 0..mesh.triangles.size {
     if triangle_has(mesh.points(triangle), eye) { view.start_in(mesh, triangle, edit beams) }
   }
@@ -54,6 +55,7 @@ fn View.follow(edit self, mesh: Mesh, beam: Beam, edit beams: List<Beam>) {
     points = mesh.points(beam.triangle)
     wall = left_of(points[beam.side], points[(beam.side + 1) % 3])
     @fan.push(Cell { edges: [wedge[0], wall, wedge[1]] })
+    @walls.push(mesh.triangles[beam.triangle].corners[beam.side])
     return
   }
 

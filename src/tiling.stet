@@ -2,13 +2,27 @@
 part proofs/tiling
 
 import ./meaning {
-  Place, are_opposite, bearing, blocks, crossing, is_at, is_floor, is_off_lines, place_of, sees,
-  side, winding,
+  Place, are_opposite, bearing, blocks, crossing, is_at, is_floor, is_off_lines, outline_walls,
+  place_of, sees, side, winding,
 }
+import ./mesh { Mesh }
 import ./plane { Point, Segment, orientation }
 
+// A room's walls, and triangles that have been checked against them.
+pub type Tiling { pub readonly walls: List<Segment>, pub readonly triangles: List<[Point; 3]> }
+  claim tiles(@walls, @triangles)
+
+pub fn Tiling.new(mesh: Mesh) -> Tiling {
+  claim result.walls == outline_walls(mesh.room.corners)
+
+  walls = mesh.room.walls()
+  triangles = List.filled_by(mesh.triangles.size, i => mesh.points(i))
+  if not tiles_floor(walls, triangles) { panic("the triangles aren't the floor") }
+  Tiling { walls, triangles }
+}
+
 // Whether the triangles' sides add up to the walls, once sides that face each other have canceled.
-pub fn tiles_floor(walls: [Segment], triangles: [[Point; 3]]) -> Bool {
+fn tiles_floor(walls: [Segment], triangles: [[Point; 3]]) -> Bool {
   claim if result { tiles(walls, triangles) }
 
   var border = copy walls

@@ -1,4 +1,3 @@
-import ./mesh { Mesh }
 import ./samples { ell }
 
 test "triangles that leave out some floor are refused" {

@@ -69,3 +69,88 @@ proof fn zero_factor(a: Int, b: Int) {
   require a * b == 0, b != 0
   claim a == 0
 }
+
+spec fn first_step(eye: Point, p: Place) -> Place { near(place_of(eye), p, point_size) }
+
+proof fn ends_at_wall(wall: Segment, eye: Point, sector: Cell, p: Place) {
+  require wall.from != wall.to, eye != wall.from, eye != wall.to, is_off_lines(p)
+
+  spec (front, step) = (left_of(wall.from, wall.to), first_step(eye, p))
+
+  require front.height(eye) > 0,
+    every edge in sector.edges { edge == front or edge.height(eye) == 0 }
+  require all_hold(sector.edges, step)
+  require holds(left_of(eye, wall.from), step), holds(left_of(wall.to, eye), step)
+
+  claim all_hold(sector.edges, p) or blocks(wall, place_of(eye), p)
+
+  prove every edge in sector.edges { edge == front or holds(edge, p) } by {
+    near_level(edge, place_of(eye), p, point_size)
+  }
+
+  level_is_side(wall.from, wall.to, p)
+  level_is_side(eye, wall.from, step)
+  level_is_side(wall.to, eye, step)
+  near_sides(place_of(eye), p, point_size)
+  prove side(eye, wall.from, p) > 0 and side(wall.to, eye, p) > 0
+}
+
+spec fn starts_at_home(homes: [[Point; 3]], eye: Point, fan: [Cell]) -> Bool {
+  every p: Place {
+    if is_off_lines(p) and any_holds(fan, p) {
+      any home in homes { starts_in(home, place_of(eye), p) }
+    }
+  }
+}
+
+spec fn goes_on_to_walls(walls: [Segment], eye: Point, fan: [Cell]) -> Bool {
+  every p: Place {
+    if is_off_lines(p) and any_holds(fan, first_step(eye, p)) {
+      any_holds(fan, p) or not sees(walls, place_of(eye), p)
+    }
+  }
+}
+
+proof fn fan_is_view(floor: Tiling, homes: [[Point; 3]], eye: Point, fan: [Cell]) {
+  require homes == floor.triangles.filter(points => triangle_has(points, eye))
+  require every home in homes {
+    every p: Place {
+      if p.w > 0 and triangle_holds(home, p) { any_holds(fan, p) }
+    }
+  }
+
+  require every p: Place {
+    if any_holds(fan, p) { sees(floor.walls, place_of(eye), p) }
+  }
+
+  require starts_at_home(homes, eye, fan), goes_on_to_walls(floor.walls, eye, fan)
+  claim is_view_from(floor.walls, eye, fan)
+
+  prove every p: Place {
+    if is_off_lines(p) and sees(floor.walls, place_of(eye), p) {
+      any_holds(fan, p) == is_floor(floor.walls, p)
+    }
+  } by {
+    sight_starts_at_home(floor, eye, p)
+    prove first_step(eye, p).w > 0
+    prove if any_holds(fan, p) { is_floor(floor.walls, p) }
+    prove if is_floor(floor.walls, p) { any_holds(fan, first_step(eye, p)) }
+  }
+}
+
+proof fn sight_starts_at_home(floor: Tiling, eye: Point, p: Place) {
+  spec from = place_of(eye)
+
+  require is_off_lines(p), sees(floor.walls, from, p)
+
+  claim is_floor(floor.walls, p) == any points in floor.triangles { starts_in(points, from, p) }
+  claim every points in floor.triangles {
+    if starts_in(points, from, p) {
+      triangle_has(points, eye) and triangle_holds(points, first_step(eye, p))
+    }
+  }
+
+  prove every corner: Point { bearing(from, corner, p) == side(eye, corner, p) }
+  sight_stays_on_floor(floor.walls, floor.triangles, from, p)
+  near_sides(from, p, point_size)
+}
