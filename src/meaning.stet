@@ -97,3 +97,13 @@ pub spec fn blocks(wall: Segment, eye: Place, p: Place) -> Bool {
 pub spec fn sees(walls: [Segment], eye: Place, p: Place) -> Bool {
   every wall in walls { not blocks(wall, eye, p) }
 }
+
+// Whether these people see the whole floor between them. They may stand anywhere at all.
+pub spec fn watch_floor(walls: [Segment], people: [Place]) -> Bool {
+  opaque
+  every p: Place {
+    if is_floor(walls, p) {
+      any person in people { person.w > 0 and sees(walls, person, p) }
+    }
+  }
+}

@@ -1,6 +1,6 @@
 // For proofs: a place that's so near to another that no line which matters comes between them.
 import ./cells { HalfPlane, level }
-import ./meaning { Place, side }
+import ./meaning { Place, bearing, side }
 import ./plane { Point, max_coordinate }
 
 pub spec fn size_of(p: Place) -> Int { p.x.abs() + p.y.abs() + p.w.abs() }
@@ -41,6 +41,41 @@ pub proof fn near_sides(p: Place, q: Place, span: Int) {
   } by {
     near_side(a, b, p, q, span)
   }
+}
+
+pub proof fn near_bearings(eye: Place, p: Place, q: Place, span: Int) {
+  require span >= size_of(eye)
+  claim every corner: Point {
+    follows(
+      bearing(eye, corner, near(p, q, span)),
+      bearing(eye, corner, p),
+      bearing(eye, corner, q),
+    )
+  } by {
+    near_bearing(eye, corner, p, q, span)
+  }
+}
+
+proof fn near_bearing(eye: Place, corner: Point, p: Place, q: Place, span: Int) {
+  require span >= size_of(eye)
+  claim follows(
+    bearing(eye, corner, near(p, q, span)),
+    bearing(eye, corner, p),
+    bearing(eye, corner, q),
+  )
+
+  product_bound(corner.x, eye.w, max_coordinate)
+  product_bound(corner.y, eye.w, max_coordinate)
+  product_bound(corner.x, eye.y, max_coordinate)
+  product_bound(corner.y, eye.x, max_coordinate)
+  near_line(
+    eye.y - corner.y * eye.w,
+    corner.x * eye.w - eye.x,
+    eye.x * corner.y - eye.y * corner.x,
+    p,
+    q,
+    span,
+  )
 }
 
 proof fn near_side(a: Point, b: Point, p: Place, q: Place, span: Int) {

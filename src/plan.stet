@@ -5,9 +5,10 @@ import ./cells { Cell, Spot }
 import ./crowd { Crowd }
 import ./evidence
 import ./exchange { Exchanger }
-import ./meaning { Place, is_floor, is_in_room, outline_walls, place_of, sees }
+import ./meaning { Place, is_floor, is_in_room, outline_walls, place_of, sees, watch_floor }
 import ./mesh { Mesh }
 import ./plane { Point }
+import ./proofs/lower_bound { each_marker_takes_a_person }
 import ./room { Room }
 import ./sight { View }
 import ./tiling { Tiling }
@@ -61,6 +62,10 @@ pub type Plan {
   claim every marker in @markers {
     is_view_from(outline_walls(@mesh.room.corners), marker.eye, marker.fan)
   }
+  // Wherever people stand, it takes as many as there are markers to see the whole floor.
+  claim every people: [Place] {
+    if watch_floor(outline_walls(@mesh.room.corners), people) { people.size >= @markers.size }
+  }
   // No point is in two markers' views.
   claim every p: Place {
     every i in 0..@markers.size {
@@ -93,32 +98,25 @@ pub fn Plan.new(take room: Room) -> Plan {
   if not audit.are_all_apart(markers) { panic("one point sees two markers") }
   if markers.size > posts.size { panic("the lower bound is above the count") }
 
+  proof each_marker_takes_a_person(floor, markers)
   Plan { mesh, first_posts, count_after_drops, posts, markers }
 }
 
 pub fn Plan.is_minimum(self) -> Bool { @markers.size == @posts.size }
 
-// Wherever people stand, it takes as many as there are markers to have one in each marker's view.
-// So a count that's called the minimum can't be beaten.
+// No count that's called the minimum can be beaten, and no lower bound is above the true minimum.
 pub proof fn lower_bound_holds(plan: Plan, people: [Place]) {
-  require every marker in plan.markers {
-    any person in people { marker.has(person) }
-  }
-
+  require watch_floor(outline_walls(plan.mesh.room.corners), people)
   claim people.size >= plan.markers.size
   claim if plan.is_minimum() { people.size >= plan.posts.size }
-
-  pigeonhole_in_range(
-    range_list(0, plan.markers.size),
-    i => first_in_view(plan.markers, i, people),
-    0,
-    people.size,
-  )
 }
 
-spec fn first_in_view(markers: [View], i: Int, people: [Place]) -> Int {
-  marker = markers.get(i) else return -1
-  people.find_where(person => marker.has(person)) else -1
+// The posts watch the floor in the very sense in which fewer people can't.
+pub proof fn posts_watch_floor(plan: Plan) {
+  claim watch_floor(
+    outline_walls(plan.mesh.room.corners),
+    plan.posts.map(post => place_of(post.view.eye)),
+  )
 }
 
 // Looks for fewer posts and for more markers in turn, until their numbers meet or neither search
