@@ -1,6 +1,6 @@
 // The final check of a plan. It goes back to the walls, and takes neither the triangles nor the
 // views on trust.
-part view_audit, proofs/audit
+part view_audit, duty_audit, proofs/audit
 
 import ./cells { Cell, HalfPlane, Spot, all_hold, any_holds, holds, left_of, level, subtract }
 import ./meaning {
@@ -23,6 +23,7 @@ pub fn sees_whole_floor(floor: Tiling, views: [View]) -> Bool {
     }
   }
 
+  watchers = list_watchers(floor, views)
   for i, points in floor.triangles {
     invariant every p: Place {
       if p.w > 0 and (any done in floor.triangles[..i] { triangle_holds(done, p) }) {
@@ -30,7 +31,7 @@ pub fn sees_whole_floor(floor: Tiling, views: [View]) -> Bool {
       }
     }
 
-    if not is_covered(tile(points), i, views) { return false }
+    if find_cover([tile(points)], views, watchers[i]) is none { return false }
   }
 
   prove every p: Place {
@@ -54,26 +55,64 @@ fn tile(points: [Point; 3]) -> Cell {
   cells.triangle(points)
 }
 
-// The triangle's number only serves to skip the views that don't reach it.
-fn is_covered(floor: Cell, triangle: Int, views: [View]) -> Bool {
-  claim every p: Place {
-    if result and all_hold(floor.edges, p) { is_in_a_fan(views, p) }
+// Returns the views that reach each triangle, starting with those that take in most of it. This
+// only serves to find a cover sooner.
+fn list_watchers(floor: Tiling, views: [View]) -> List<List<Int>> {
+  var shares = List.filled(floor.triangles.size, List<(F64, Int)>())
+  for i, view in views {
+    for glimpse in view.glimpses {
+      seen = tile(floor.triangles[glimpse.triangle]).intersect(glimpse.wedge) else continue
+      shares[glimpse.triangle].push((seen.area(), i))
+    }
   }
 
-  var unseen: List<Cell> = [floor]
-  for view in views {
+  shares.map(each => each.sorted_by(((area, _)) => -area).map(((_, i)) => i))
+}
+
+// Returns as many of the watchers as it took to see all of the cells, or none if they don't.
+fn find_cover(region: [Cell], views: [View], watchers: [Int]) -> List<Int>? {
+  claim if result is some(cover) {
+    every p: Place {
+      if any_holds(region, p) { is_watched(views, cover, p) }
+    }
+  }
+
+  claim if result is some(cover) {
+    every i in cover { watchers.has(i) }
+  }
+
+  var unseen = copy region, cover = List<Int>()
+  for i in watchers {
     invariant every p: Place {
-      if all_hold(floor.edges, p) { any_holds(unseen, p) or is_in_a_fan(views, p) }
+      if any_holds(region, p) { any_holds(unseen, p) or is_watched(views, cover, p) }
     }
 
-    if not view.glimpses.any(glimpse => glimpse.triangle == triangle) { continue }
-    for sector in view.fan {
-      unseen = subtract(unseen, sector.edges)
-      if unseen.is_empty() { return true }
-    }
+    if unseen.is_empty() { break }
+    unseen = without_cells(unseen, views[i].fan)
+    cover.push(i)
   }
 
-  false
+  if unseen.is_empty() { cover } else { none }
+}
+
+fn without_cells(take region: List<Cell>, cuts: [Cell]) -> List<Cell> {
+  claim every p: Place {
+    if any_holds(old region, p) { any_holds(result, p) or any_holds(cuts, p) }
+  }
+
+  for cut in cuts {
+    invariant every p: Place {
+      if any_holds(old region, p) { any_holds(region, p) or any_holds(cuts, p) }
+    }
+
+    if region.is_empty() { break }
+
+    // Nearly every cut misses, and testing for that first saves building a list.
+    if region.all(cell => cut.edges.any(edge => cell.misses(edge))) { continue }
+    region = subtract(region, cut.edges)
+  }
+
+  region
 }
 
 // Whether the place is on the floor, and no post sees it other than `post`.

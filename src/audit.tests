@@ -113,6 +113,47 @@ test "the corners of each color pass, and fail without a post that has a duty" (
   }
 }
 
+fn are_duties(mesh: Mesh, views: [View], duties: [List<Cell>]) -> Bool {
+  floor = Tiling(mesh)
+  are_true_views(floor, views) and are_true_duties(floor, views, duties)
+}
+
+fn duties_in(mesh: Mesh, crowd: Crowd) -> List<List<Cell>> {
+  crowd.views.keys().map(eye => crowd.duty(mesh, eye).map(patch => patch.cell))
+}
+
+test "a duty can't reach outside the room, or take in a sliver that another post sees" {
+  mesh = Mesh(ell())
+  crowd = Crowd(mesh, [point(600, 0), point(0, 500)])
+  var duties = duties_in(mesh, crowd)
+  expect are_duties(mesh, crowd.views.values(), duties)
+
+  outside = [point(600, 0), point(601, 0), point(600, 1)]
+  in_sight = [point(333, 0), point(334, 0), point(334, 1)]
+  duties[0].push(cells.triangle(each(outside, in_sight)))
+  expect not are_duties(mesh, crowd.views.values(), duties)
+}
+
+test "the duties pass, and fail with a piece left out or given to another" (sample: Sample) {
+  mesh = Mesh(sample.room())
+  for color in Color.all {
+    crowd = Crowd(mesh, mesh.corners_colored(color))
+    (views, duties) = (crowd.views.values(), duties_in(mesh, crowd))
+    expect are_duties(mesh, views, duties)
+    for post, duty in duties {
+      if duty.is_empty() { continue }
+      piece = Int(sample.seed) % duty.size
+      var lacking = copy duties
+      _ = lacking[post].remove(piece)
+      expect not are_duties(mesh, views, lacking)
+
+      var padded = copy duties
+      padded[(post + 1) % duties.size].push(duty[piece])
+      expect are_duties(mesh, views, padded) == (duties.size == 1)
+    }
+  }
+}
+
 test "a lone spot has to be on the floor, and out of the others' sight" {
   walls = ell().walls()
   expect is_unseen(walls, [point(0, 500)], Spot { x: 335, y: 1, w: 1 })

@@ -124,6 +124,15 @@ pub fn Cell.is_apart_from(self, other: Cell) -> Bool {
   other.edges.any(edge => @avoids(edge)) or @edges.any(edge => other.avoids(edge))
 }
 
+// Whether the two have no area in common. They may touch.
+pub fn Cell.is_clear_of(self, other: Cell) -> Bool {
+  claim every p: Place {
+    if result { not (all_hold(@edges, p) and all_hold(other.edges, p)) }
+  }
+
+  other.edges.any(edge => @misses(edge)) or @edges.any(edge => other.misses(edge))
+}
+
 pub fn Cell.is_within(self, region: [HalfPlane]) -> Bool {
   claim every p: Place {
     if result and all_hold(@edges, p) { all_hold(region, p) }

@@ -1,5 +1,5 @@
 // Makes a plan for a room, and has it audited.
-import ./audit { is_view_from }
+import ./audit { is_duty_of, is_view_from }
 import ./bound { Packing }
 import ./cells { Cell, Spot }
 import ./crowd { Crowd }
@@ -62,6 +62,10 @@ pub type Plan {
   claim every marker in @markers {
     is_view_from(outline_walls(@mesh.room.corners), marker.eye, marker.fan)
   }
+  // A post's duty is all of the floor that no other post sees, and no more.
+  claim every i in 0..@posts.size {
+    is_duty_of(outline_walls(@mesh.room.corners), @posts.map(post => post.view), i, @posts[i].duty)
+  }
   // Wherever people stand, it takes as many as there are markers to see the whole floor.
   claim every people: [Place] {
     if watch_floor(outline_walls(@mesh.room.corners), people) { people.size >= @markers.size }
@@ -91,6 +95,10 @@ pub fn Plan.new(take room: Room) -> Plan {
   if not audit.sees_whole_floor(floor, views) { panic("the posts leave some floor unseen") }
   if not audit.needs_everyone(floor.walls, views, posts.map(post => post.lone_spot)) {
     panic("a post is spare")
+  }
+
+  if not audit.are_true_duties(floor, views, posts.map(post => post.duty)) {
+    panic("the floor that goes unseen in a break is wrong")
   }
 
   if not audit.are_all_in_room(floor.walls, markers) { panic("a marker is outside the room") }

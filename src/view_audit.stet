@@ -64,16 +64,7 @@ fn fills(fan: [Cell], points: [Point; 3]) -> Bool {
     if result and p.w > 0 and triangle_holds(points, p) { any_holds(fan, p) }
   }
 
-  var left: List<Cell> = [tile(points)]
-  for sector in fan {
-    invariant every p: Place {
-      if p.w > 0 and triangle_holds(points, p) { any_holds(left, p) or any_holds(fan, p) }
-    }
-
-    left = subtract(left, sector.edges)
-  }
-
-  left.is_empty()
+  without_cells([tile(points)], fan).is_empty()
 }
 
 // Whether every line from the eye into the sector starts in the triangle.

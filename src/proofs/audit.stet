@@ -4,6 +4,10 @@ spec fn is_in_a_fan(views: [View], p: Place) -> Bool {
   any view in views { any_holds(view.fan, p) }
 }
 
+spec fn is_watched(views: [View], watchers: [Int], p: Place) -> Bool {
+  any i in watchers { 0 <= i < views.size and any_holds(views[i].fan, p) }
+}
+
 proof fn level_is_side(a: Point, b: Point, p: Place) {
   claim if a != b { level(left_of(a, b), p) == side(a, b, p) }
   claim if a != b { holds(left_of(a, b), p) == (p.w > 0 and is_left(a, b, p)) }
@@ -153,4 +157,75 @@ proof fn sight_starts_at_home(floor: Tiling, eye: Point, p: Place) {
   prove every corner: Point { bearing(from, corner, p) == side(eye, corner, p) }
   sight_stays_on_floor(floor.walls, floor.triangles, from, p)
   near_sides(from, p, point_size)
+}
+
+spec fn is_in_triangles(floor: Tiling, region: [Cell]) -> Bool {
+  opaque
+  every p: Place {
+    if any_holds(region, p) {
+      any points in floor.triangles { triangle_holds(points, p) }
+    }
+  }
+}
+
+spec fn share_nothing(a: [Cell], b: [Cell]) -> Bool {
+  opaque
+  every p: Place { not (any_holds(a, p) and any_holds(b, p)) }
+}
+
+spec fn is_in_another_fan(views: [View], post: Int, p: Place) -> Bool {
+  any other in 0..views.size { other != post and any_holds(views[other].fan, p) }
+}
+
+spec fn is_relieved(points: [Point; 3], views: [View], post: Int, duty: [Cell]) -> Bool {
+  opaque
+  every p: Place {
+    if p.w > 0 and triangle_holds(points, p) {
+      any_holds(duty, p) or is_in_another_fan(views, post, p)
+    }
+  }
+}
+
+spec fn are_unshared(views: [View], duties: [List<Cell>]) -> Bool {
+  every other in 0..views.size {
+    every post in 0..duties.size {
+      other == post or share_nothing(duties[post], views[other].fan)
+    }
+  }
+}
+
+spec fn are_all_relieved(floor: Tiling, views: [View], duties: [List<Cell>]) -> Bool {
+  duties.size == views.size and every points in floor.triangles {
+    every post in 0..views.size { is_relieved(points, views, post, duties[post]) }
+  }
+}
+
+proof fn duties_are_lone_floor(floor: Tiling, views: [View], duties: [List<Cell>]) {
+  require are_unshared(views, duties), are_all_relieved(floor, views, duties)
+  require every i in 0..views.size { is_in_triangles(floor, duties[i]) }
+  require every view in views { is_true(floor, view) }
+  claim every i in 0..views.size { is_duty_of(floor.walls, views, i, duties[i]) } by {
+    duty_is_lone_floor(floor, views, duties, i)
+  }
+}
+
+proof fn duty_is_lone_floor(floor: Tiling, views: [View], duties: [List<Cell>], post: Int) {
+  require 0 <= post < views.size, duties.size == views.size, is_in_triangles(floor, duties[post])
+  require every view in views { is_view_from(floor.walls, view.eye, view.fan) }
+  require every other in 0..views.size {
+    other == post or share_nothing(duties[post], views[other].fan)
+  }
+
+  require every points in floor.triangles { is_relieved(points, views, post, duties[post]) }
+  claim is_duty_of(floor.walls, views, post, duties[post])
+
+  prove every p: Place {
+    if is_off_lines(p) {
+      any_holds(duties[post], p) == is_lone(floor.walls, views, post, p)
+    }
+  } by {
+    floor_is_triangles(floor.walls, floor.triangles, p)
+    prove any_holds(duties[post], p)
+      == (is_floor(floor.walls, p) and not is_in_another_fan(views, post, p))
+  }
 }
