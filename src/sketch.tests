@@ -1,3 +1,5 @@
+import ./model { Probe }
+import ./plane { Point }
 import ./samples { Sample, room_of }
 
 test "a map shows the view, the unseen floor, the spot and the other post" {
@@ -37,4 +39,86 @@ test "every map fits a terminal, and shows its post" (sample: Sample) {
     expect map.count("@") == 1
     expect map.lines().size <= 24 and map.lines().all(line => line.size < 80)
   }
+}
+
+// Where a map's characters are in the room. A column is `size / parts` centimeters wide.
+data Grid { left: Int, top: Int, size: Int, parts: Int }
+
+fn Grid.new(room: Room) -> Grid {
+  xs = room.corners.map(corner => corner.x).sorted()
+  ys = room.corners.map(corner => corner.y).sorted()
+  (left, top) = (xs[0], ys[ys.size - 1])
+  (width, height) = (xs[xs.size - 1] - left, top - ys[0])
+  (size, parts) = if width * 46 >= height * 71 { (width, 71) } else { (height, 46) }
+  Grid { left, top, size, parts }
+}
+
+// Returns the middle of a character, moved by some millionths of a column.
+fn Grid.probe(self, column: Int, row: Int, right: Int = 0, up: Int = 0) -> Probe {
+  x = (@left * @parts + column * @size) * 1_000_000 + right * @size
+  y = (@top * @parts - 2 * row * @size) * 1_000_000 + up * @size
+  Probe { x, y, w: @parts * 1_000_000 }
+}
+
+// Returns the column and the row of a point, with their fractions.
+fn Grid.position(self, p: Rough) -> (F64, F64) {
+  scale = F64(@parts) / F64(@size)
+  ((p.x - F64(@left)) * scale, (F64(@top) - p.y) * scale / 2.0)
+}
+
+fn Grid.is_nearest(self, column: Int, row: Int, p: Rough) -> Bool {
+  (across, down) = @position(p)
+  max((across - F64(column)).abs(), (down - F64(row)).abs()) < 0.500001
+}
+
+// A wall is traced between its rounded ends, so it may be off by a character.
+fn Grid.is_beside(self, column: Int, row: Int, wall: Segment) -> Bool {
+  ((x, y), (to_x, to_y)) = (@position(rough(wall.from)), @position(rough(wall.to)))
+  (dx, dy, right, down) = (to_x - x, to_y - y, F64(column) - x, F64(row) - y)
+  along = ((right * dx + down * dy) / (dx * dx + dy * dy)).clamp(0.0, 1.0)
+  (right - along * dx).hypot(down - along * dy) < 1.5
+}
+
+fn floor_symbol(room: Room, eyes: [Point], eye: Point, target: Probe) -> u8 {
+  if not model.sees(room, eye, target) { return ' ' }
+  if eyes.any(other => other != eye and model.sees(room, other, target)) { '.' } else { '#' }
+}
+
+test "by the model, each character of a map shows what's there" (sample: Sample) {
+  room = sample.room()
+  (plan, grid) = (Plan(room), Grid(room))
+  eyes = plan.posts.map(post => post.view.eye)
+  for number, post in plan.posts {
+    eye = post.view.eye
+    map = sketch(plan, number)
+    lines = map.lines()
+    for row in 0..max_rows {
+      for column in 0..max_columns {
+        symbol = lines.get(row)?.get(column + 2) else ' '
+        match symbol {
+          '@' => expect grid.is_nearest(column, row, rough(eye))
+          'X' => expect grid.is_nearest(column, row, post.lone_spot.rough())
+          'o' => expect eyes.any(
+            other => other != eye and grid.is_nearest(column, row, rough(other))
+          )
+          '+' => expect room.corners.any(corner => grid.is_nearest(column, row, rough(corner)))
+          '-' | '|' | '/' | '\\' =>
+            expect room.walls().any(wall => grid.is_beside(column, row, wall))
+
+          // A middle that's exactly on the edge of a shadow may show either side of it.
+          else => expect [(0, 0), (1, 1), (1, -1), (-1, 1), (-1, -1)].any(((right, up)) => {
+            symbol == floor_symbol(room, eyes, eye, grid.probe(column, row, right, up))
+          })
+        }
+      }
+    }
+
+    expect map.count("X") == 1 or map.count("X") == 0 and is_under_post(grid, post)
+  }
+}
+
+fn is_under_post(grid: Grid, post: plan.Post) -> Bool {
+  ((x, y), (spot_x, spot_y)) =
+    (grid.position(rough(post.view.eye)), grid.position(post.lone_spot.rough()))
+  max((x - spot_x).abs(), (y - spot_y).abs()) <= 1.0
 }
