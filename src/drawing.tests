@@ -58,8 +58,7 @@ test "by the model, yellow is a post's view, and red is what nobody else sees" (
   expect views.size == plan.posts.size and duties.size == plan.posts.size
 
   for target in model.probes(room) {
-    (x, y) = (F64(target.x) / F64(target.w), F64(target.y) / F64(target.w))
-    pixel = Rough { x: (x - frame.left) * frame.scale, y: (frame.top - y) * frame.scale }
+    pixel = pixel_of(frame, target)
     watchers = plan.posts.map(post => post.view.eye).filter(eye => model.sees(room, eye, target))
     for i, post in plan.posts {
       eye = post.view.eye
@@ -67,4 +66,39 @@ test "by the model, yellow is a post's view, and red is what nobody else sees" (
       if is_painted(duties[i], pixel) is some(is_red) { expect is_red == (watchers == [eye]) }
     }
   }
+}
+
+fn pixel_of(frame: Frame, target: model.Probe) -> Rough {
+  (x, y) = (F64(target.x) / F64(target.w), F64(target.y) / F64(target.w))
+  Rough { x: (x - frame.left) * frame.scale, y: (frame.top - y) * frame.scale }
+}
+
+test "by the model, each tint is the view of its post or its marker" (sample: Sample) {
+  room = sample.room()
+  (plan, frame) = (Plan(room), Frame(room))
+  panels = [
+    (all_posts_panel(plan, frame), plan.posts.map(post => post.view.eye)),
+    (markers_panel(plan, frame), plan.markers.map(marker => marker.eye)),
+  ]
+
+  for (panel, eyes) in panels {
+    svg = (copy panel.floor).into_text()
+    expect svg.count("<path ") == eyes.size
+    for i, eye in eyes {
+      tint = shapes(svg, view_colors[i % view_colors.size])[i / view_colors.size]
+      for target in model.probes(room) {
+        if is_painted(tint, pixel_of(frame, target)) is some(is_tinted) {
+          expect is_tinted == model.sees(room, eye, target)
+        }
+      }
+    }
+  }
+}
+
+test "a post's badge and its spot's ring are drawn where they are" {
+  plan = Plan(ell())
+  people = break_panel(plan, Frame(ell()), 0).people.into_text()
+  expect "{plan.posts[0].view.eye} {plan.posts[0].lone_spot}" == "(200, 200) (267, 67)"
+  expect people.contains("<circle cx='140.00' cy='210.00' r='9'")
+  expect people.contains("<circle cx='186.90' cy='303.10' r='5'")
 }

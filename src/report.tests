@@ -1,3 +1,4 @@
+import ./drawing { drawing }
 import ./samples { Sample, comb, pinwheel }
 
 test "a count that matches the lower bound is called the minimum" {
@@ -11,7 +12,33 @@ test "a count above the lower bound isn't" {
       + "Another plan might need fewer, but not fewer than 1."
 }
 
+test "the pictures don't speak of a minimum either, unless the report does" {
+  expect drawing(Plan(comb(3))).contains("minimum")
+  expect not drawing(Plan(pinwheel())).contains("minimum")
+}
+
 test "a report only speaks of a minimum if it has a marker for each post" (sample: Sample) {
   text = report(Plan(sample.room()), has_maps: false)
   expect text.contains("minimum") == (text.count("Post ") == max(text.count("Marker "), 1))
+}
+
+test "a report gives each post its own figures and map, and lists the markers" (sample: Sample) {
+  plan = Plan(sample.room())
+  text = report(plan, has_maps: true)
+  sections = text.split_text("\nPost ").list()[1..]
+  expect sections.size == plan.posts.size
+  for i, post in plan.posts {
+    (seen, unseen) = (area_text(total_area(post.view.fan)), area_text(total_area(post.duty)))
+    expect sections[i].starts_with(
+      "{i + 1} is at ({post.view.eye.x}, {post.view.eye.y}), and sees {seen}.\n"
+        + "  During its break {unseen} goes unseen, including the spot {post.lone_spot}.\n\n"
+        + sketch(plan, i)
+    )
+  }
+
+  expect text.contains("\nLower bound: {plan.markers.size}, ")
+  for i, marker in plan.markers {
+    line = "  Marker {i + 1} is at ({marker.eye.x}, {marker.eye.y}).\n"
+    expect text.contains(line) == (plan.markers.size > 1)
+  }
 }
