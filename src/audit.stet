@@ -46,10 +46,6 @@ pub fn sees_whole_floor(floor: Tiling, views: [View]) -> Bool {
 fn tile(points: [Point; 3]) -> Cell {
   claim every p: Place {
     all_hold(result.edges, p) == (p.w > 0 and triangle_holds(points, p))
-  } by {
-    level_is_side(points[0], points[1], p)
-    level_is_side(points[1], points[2], p)
-    level_is_side(points[2], points[0], p)
   }
 
   cells.triangle(points)
@@ -101,10 +97,6 @@ fn without_cells(take region: List<Cell>, cuts: [Cell]) -> List<Cell> {
   }
 
   for cut in cuts {
-    invariant every p: Place {
-      if any_holds(old region, p) { any_holds(region, p) or any_holds(cuts, p) }
-    }
-
     if region.is_empty() { break }
 
     // Nearly every cut misses, and testing for that first saves building a list.

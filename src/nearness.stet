@@ -64,6 +64,7 @@ proof fn near_bearing(eye: Place, corner: Point, p: Place, q: Place, span: Int) 
     bearing(eye, corner, q),
   )
 
+  // These bound the line's three coefficients.
   product_bound(corner.x, eye.w, max_coordinate)
   product_bound(corner.y, eye.w, max_coordinate)
   product_bound(corner.x, eye.y, max_coordinate)
@@ -103,15 +104,9 @@ proof fn near_line(a: Int, b: Int, c: Int, p: Place, q: Place, span: Int) {
   product_bound(a, q.x, limit)
   product_bound(b, q.y, limit)
   product_bound(c, q.w, limit)
-  outweighs(weight, value_at(a, b, c, p), value_at(a, b, c, q))
 }
 
 proof fn product_bound(a: Int, b: Int, limit: Int) {
   require a.abs() <= limit
   claim (a * b).abs() <= limit * b.abs()
-}
-
-proof fn outweighs(weight: Int, first: Int, second: Int) {
-  require weight > second.abs()
-  claim follows(weight * first + second, first, second)
 }

@@ -27,7 +27,6 @@ fn tiles_floor(walls: [Segment], triangles: [[Point; 3]]) -> Bool {
 
   var border = copy walls
   for at, points in triangles {
-    invariant every done in triangles[..at] { is_counterclockwise(done) }
     invariant every p: Place {
       winding(walls, p)
         == winding(border, p) + triangles[..at].sum(done => triangle_winding(done, p))

@@ -10,6 +10,8 @@ pub spec fn is_view_from(walls: [Segment], eye: Point, fan: [Cell]) -> Bool {
   }
 }
 
+// What the later checks know of a view that has passed. Its eye is in the room, and on the lines
+// that `is_view_from` leaves out, it still holds nothing that's hidden.
 pub spec fn is_true(floor: Tiling, view: View) -> Bool {
   is_view_from(floor.walls, view.eye, view.fan)
     and (any points in floor.triangles { triangle_has(points, view.eye) })
@@ -86,8 +88,6 @@ fn points_left(a: Point, b: Point, eye: Point, sector: Cell) -> Bool {
     if result and is_off_lines(p) and all_hold(sector.edges, p) {
       starts_left(a, b, place_of(eye), p)
     }
-  } by {
-    level_is_side(a, b, p)
   }
 
   inside = left_of(a, b)

@@ -88,14 +88,13 @@ proof fn ends_at_wall(wall: Segment, eye: Point, sector: Cell, p: Place) {
 
   claim all_hold(sector.edges, p) or blocks(wall, place_of(eye), p)
 
+  // The place is on the same side as the first step of every line through the eye.
+  near_sides(place_of(eye), p, point_size)
   prove every edge in sector.edges { edge == front or holds(edge, p) } by {
     near_level(edge, place_of(eye), p, point_size)
   }
 
-  level_is_side(wall.from, wall.to, p)
   level_is_side(eye, wall.from, step)
-  level_is_side(wall.to, eye, step)
-  near_sides(place_of(eye), p, point_size)
   prove side(eye, wall.from, p) > 0 and side(wall.to, eye, p) > 0
 }
 
@@ -136,9 +135,6 @@ proof fn fan_is_view(floor: Tiling, homes: [[Point; 3]], eye: Point, fan: [Cell]
     }
   } by {
     sight_starts_at_home(floor, eye, p)
-    prove first_step(eye, p).w > 0
-    prove if any_holds(fan, p) { is_floor(floor.walls, p) }
-    prove if is_floor(floor.walls, p) { any_holds(fan, first_step(eye, p)) }
   }
 }
 
@@ -154,7 +150,6 @@ proof fn sight_starts_at_home(floor: Tiling, eye: Point, p: Place) {
     }
   }
 
-  prove every corner: Point { bearing(from, corner, p) == side(eye, corner, p) }
   sight_stays_on_floor(floor.walls, floor.triangles, from, p)
   near_sides(from, p, point_size)
 }

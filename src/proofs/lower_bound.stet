@@ -69,11 +69,11 @@ proof fn marker_is_watched(floor: Tiling, marker: View, people: [Place]) {
   if floor.triangles.first_where(points => triangle_has(points, marker.eye)) is some(home) {
     spec inner = loose_place(home, span)
     spec beside = near(place_of(marker.eye), inner, span)
-    floor_is_triangles(floor.walls, floor.triangles, place_of(marker.eye))
-    loose_place_is_inside(home, span)
-    near_sides(place_of(marker.eye), inner, span)
     floor_is_triangles(floor.walls, floor.triangles, beside)
-    prove triangle_holds(home, beside)
+    loose_place_is_inside(home, span)
+
+    // The triangle has the marker, so a step from there toward its middle is on the floor.
+    step_stays_inside(home, marker.eye, inner, span)
     prove is_floor(floor.walls, beside)
     prove every person in people {
       if person.w > 0 and sees(floor.walls, person, beside) { marker.has(person) }
@@ -82,6 +82,20 @@ proof fn marker_is_watched(floor: Tiling, marker: View, people: [Place]) {
       watcher_is_in_view(floor, marker, person, inner, span)
     }
   }
+}
+
+proof fn step_stays_inside(points: [Point; 3], from: Point, toward: Place, span: Int) {
+  require span >= point_size, triangle_has(points, from), is_well_inside(points, toward)
+  claim triangle_holds(points, near(place_of(from), toward, span))
+
+  // The step takes the side that `from` is on, or else the one that `toward` is.
+  near_sides(place_of(from), toward, span)
+}
+
+spec fn is_well_inside(points: [Point; 3], p: Place) -> Bool {
+  side(points[0], points[1], p) > 0
+    and side(points[1], points[2], p) > 0
+    and side(points[2], points[0], p) > 0
 }
 
 spec fn span_of(people: [Place]) -> Int {
@@ -111,10 +125,7 @@ proof fn loose_place_is_inside(points: [Point; 3], span: Int) {
   require is_counterclockwise(points), span >= point_size
 
   spec p = loose_place(points, span)
-  claim is_off_lines(p)
-  claim side(points[0], points[1], p) > 0
-    and side(points[1], points[2], p) > 0
-    and side(points[2], points[0], p) > 0
+  claim is_off_lines(p) and is_well_inside(points, p)
 
   spec (a, b, c) = (points[0], points[1], points[2])
   spec area = side(a, b, place_of(c))
@@ -148,6 +159,8 @@ proof fn watcher_is_in_view(floor: Tiling, marker: View, person: Place, inner: P
   claim marker.has(person)
 
   spec step = near(person, beside, span)
+
+  // Both places are still off every line.
   stays_loose(person, place_of(marker.eye), inner, span)
   stays_loose(person, person, beside, span)
   step_is_floor(floor, person, beside, span)
@@ -155,7 +168,6 @@ proof fn watcher_is_in_view(floor: Tiling, marker: View, person: Place, inner: P
     blocks_both_ways(wall, marker.eye, person, inner, span)
   }
 
-  prove any_holds(marker.fan, step)
   prove every sector in marker.fan {
     if all_hold(sector.edges, step) { sector.touches(person) }
   } by {
@@ -200,7 +212,6 @@ proof fn blocks_both_ways(wall: Segment, marker: Point, person: Place, inner: Pl
   if blocks(wall, place_of(marker), step) {
     near_sides(place_of(marker), inner, span)
     near_sides(person, beside, span)
-    prove are_opposite(side(wall.from, wall.to, place_of(marker)), side(wall.from, wall.to, person))
     bearings_are_opposite(wall.from, wall.to, marker, person, inner, span)
     bearings_are_opposite(wall.to, wall.from, marker, person, inner, span)
   }
@@ -226,7 +237,6 @@ proof fn bearings_are_opposite(
 
   near_bearings(eye, person, beside, span)
   near_bearings(person, eye, inner, span)
-  prove bearing(person, end, eye) == -bearing(eye, end, person)
   in_balance(end, other_end, eye, person, beside)
 }
 

@@ -21,12 +21,6 @@ proof fn touching_is_sharing(a: Segment, b: Segment) {
   }
 
   if straddles(a, b) and straddles(b, a) { crossing_is_shared(a, b) }
-  ends_lie_on(a)
-  ends_lie_on(b)
-}
-
-proof fn ends_lie_on(s: Segment) {
-  claim lies_on(s, place_of(s.from)) and lies_on(s, place_of(s.to))
 }
 
 // The average of a segment's ends, with these weights.
@@ -51,11 +45,9 @@ proof fn crossing_is_shared(a: Segment, b: Segment) {
   spec (b_from, b_to) = (side(a.from, a.to, place_of(b.from)), side(a.from, a.to, place_of(b.to)))
   prove a_to - a_from == b_from - b_to
   if a_to > 0 {
-    prove blend(a, a_to, -a_from) == blend(b, -b_to, b_from)
     blend_lies_on(a, a_to, -a_from)
     blend_lies_on(b, -b_to, b_from)
   } else {
-    prove blend(a, -a_to, a_from) == blend(b, b_to, -b_from)
     blend_lies_on(a, -a_to, a_from)
     blend_lies_on(b, b_to, -b_from)
   }
@@ -65,14 +57,13 @@ proof fn sharing_is_touching(a: Segment, b: Segment, p: Place) {
   require lies_on(a, p), lies_on(b, p)
   claim (straddles(a, b) and straddles(b, a)) or has_an_end_on(a, b) or has_an_end_on(b, a)
 
+  // The place is an end of one of them, or they cross there, or they overlap along one line.
   meets_line(a, b, p)
   meets_line(b, a, p)
   same_place(a, b.from, p)
   same_place(a, b.to, p)
   same_place(b, a.from, p)
   same_place(b, a.to, p)
-  prove side(b.from, b.to, place_of(a.to)) - side(b.from, b.to, place_of(a.from))
-    == side(a.from, a.to, place_of(b.from)) - side(a.from, a.to, place_of(b.to))
   if is_along(a, b) and is_along(b, a) and not is_at(p, a.from) { overlap_has_an_end(a, b, p) }
 }
 
@@ -89,13 +80,14 @@ proof fn meets_line(s: Segment, line: Segment, p: Place) {
     (side(line.from, line.to, place_of(s.from)), side(line.from, line.to, place_of(s.to)))
   spec (x_gone, x_left) = (p.x - s.from.x * p.w, s.to.x * p.w - p.x)
   spec (y_gone, y_left) = (p.y - s.from.y * p.w, s.to.y * p.w - p.y)
+
+  // On each axis, the place divides the segment in the ratio of its ends' distances from the line.
   prove x_left * at_from + x_gone * at_to
     == (s.to.x - s.from.x) * side(line.from, line.to, p)
       - (line.to.x - line.from.x) * side(s.from, s.to, p)
   prove y_left * at_from + y_gone * at_to
     == (s.to.y - s.from.y) * side(line.from, line.to, p)
       - (line.to.y - line.from.y) * side(s.from, s.to, p)
-  prove x_gone * y_left - y_gone * x_left == -p.w * side(s.from, s.to, p)
   balances(x_gone, x_left, y_gone, y_left, at_from, at_to)
 }
 
@@ -125,7 +117,6 @@ proof fn one_axis_tells(s: Segment, p: Point) {
   claim if s.from.y != s.to.y and is_between(s.from.y, p.y, s.to.y) { lies_on(s, place_of(p)) }
 
   in_proportion(p.x - s.from.x, s.to.x - p.x, p.y - s.from.y, s.to.y - p.y)
-  in_proportion(p.y - s.from.y, s.to.y - p.y, p.x - s.from.x, s.to.x - p.x)
 }
 
 proof fn in_proportion(a: Int, b: Int, c: Int, d: Int) {
@@ -133,19 +124,9 @@ proof fn in_proportion(a: Int, b: Int, c: Int, d: Int) {
   claim if a + b != 0 and not are_opposite(a, b) { not are_opposite(c, d) }
 }
 
-proof fn scaling_keeps_order(a: Int, b: Int, w: Int) {
-  require w > 0
-  claim (a * w < b * w) == (a < b) and (a * w > b * w) == (a > b)
-}
-
 proof fn ranges_overlap(a: Int, b: Int, c: Int, d: Int, at: Int, w: Int) {
   require w > 0, is_between(a * w, at, b * w), is_between(c * w, at, d * w)
   claim is_between(a, c, b) or is_between(a, d, b) or (c != d and is_between(c, a, d))
-
-  scaling_keeps_order(a, c, w)
-  scaling_keeps_order(a, d, w)
-  scaling_keeps_order(b, c, w)
-  scaling_keeps_order(b, d, w)
 }
 
 proof fn overlap_has_an_end(a: Segment, b: Segment, p: Place) {
@@ -155,10 +136,11 @@ proof fn overlap_has_an_end(a: Segment, b: Segment, p: Place) {
   one_axis_tells(a, b.from)
   one_axis_tells(a, b.to)
   one_axis_tells(b, a.from)
+
+  // Compare them on an axis along which they have some length.
   if a.from.x != a.to.x {
     ranges_overlap(a.from.x, a.to.x, b.from.x, b.to.x, p.x, p.w)
   } else {
-    prove a.from.y != a.to.y
     ranges_overlap(a.from.y, a.to.y, b.from.y, b.to.y, p.y, p.w)
   }
 }
@@ -175,10 +157,6 @@ proof fn folding_is_sharing(a: Segment, next: Segment) {
   } by {
     sharing_is_folding(a, next, p)
   }
-
-  ends_lie_on(a)
-  ends_lie_on(next)
-  prove not is_at(place_of(next.to), a.to) and not is_at(place_of(a.from), a.to)
 }
 
 proof fn sharing_is_folding(a: Segment, next: Segment, p: Place) {
@@ -187,17 +165,8 @@ proof fn sharing_is_folding(a: Segment, next: Segment, p: Place) {
 
   meets_line(a, next, p)
   meets_line(next, a, p)
-  same_place(a, next.to, p)
-  same_place(next, a.from, p)
   if is_along(a, next) and is_along(next, a) {
     one_axis_tells(a, next.to)
     one_axis_tells(next, a.from)
-    if p.x != a.to.x * p.w {
-      scaling_keeps_order(a.from.x, a.to.x, p.w)
-      scaling_keeps_order(next.to.x, a.to.x, p.w)
-    } else {
-      scaling_keeps_order(a.from.y, a.to.y, p.w)
-      scaling_keeps_order(next.to.y, a.to.y, p.w)
-    }
   }
 }

@@ -5,9 +5,6 @@ spec fn backward(wall: Segment) -> Segment { Segment { from: wall.to, to: wall.f
 proof fn backward_keeps_apart(a: Segment, b: Segment) {
   require keep_apart(a, b)
   claim keep_apart(backward(a), backward(b))
-
-  prove every p: Place { lies_on(backward(a), p) == lies_on(a, p) }
-  prove every p: Place { lies_on(backward(b), p) == lies_on(b, p) }
 }
 
 proof fn turning_keeps_a_room(corners: [Point]) {

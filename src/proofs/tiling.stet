@@ -35,17 +35,6 @@ proof fn winding_counts_triangles(walls: [Segment], triangles: [[Point; 3]], p: 
   } by {
     winds_inside(points, p)
   }
-
-  windings_add_up(triangles, p)
-}
-
-proof fn windings_add_up(triangles: [[Point; 3]], p: Place) {
-  require every points in triangles {
-    triangle_winding(points, p) == Int(triangle_holds(points, p))
-  }
-
-  claim triangles.sum(points => triangle_winding(points, p))
-    == triangles.count(points => triangle_holds(points, p))
 }
 
 proof fn entries_add_up(triangles: [[Point; 3]], eye: Place, p: Place) {
@@ -70,7 +59,9 @@ proof fn winds_inside(points: [Point; 3], p: Place) {
   spec (at_a, at_b, at_c) = (side(b, c, p), side(c, a, p), side(a, b, p))
   spec (up_a, up_b, up_c) = (a.y * p.w - p.y, b.y * p.w - p.y, c.y * p.w - p.y)
   prove at_a + at_b + at_c == side(a, b, place_of(c)) * p.w
-  prove at_a * up_a + at_b * up_b + at_c * up_c == 0
+  prove at_a * up_a + at_b * up_b + at_c * up_c == 0  // They average the corners to the place.
+
+  // The rest is a matter of signs, on each side alike.
   by_heights(a, b, c, p)
   by_heights(b, c, a, p)
   by_heights(c, a, b, p)
@@ -94,8 +85,6 @@ proof fn by_heights(a: Point, b: Point, c: Point, p: Place) {
   claim is_left(a, b, p) == is_inside(side(a, b, p), up_a, up_b, up_c)
   claim up_a != up_b or up_a != up_c
 
-  prove (up_a > up_b) == (a.y > b.y) and (up_a == up_b) == (a.y == b.y)
-  prove (up_c > up_b) == (c.y > b.y) and (up_c == up_b) == (c.y == b.y)
   prove if a.y == b.y { c.y != b.y and (b.x > a.x) == (c.y > b.y) }
 }
 
@@ -110,14 +99,6 @@ proof fn winds_inside_by_signs(at_a: Int, at_b: Int, at_c: Int, up_a: Int, up_b:
         and is_inside(at_a, up_b, up_c, up_a)
         and is_inside(at_b, up_c, up_a, up_b)
     )
-
-  sign_of_product(at_a, up_a)
-  sign_of_product(at_b, up_b)
-  sign_of_product(at_c, up_c)
-}
-
-proof fn sign_of_product(a: Int, b: Int) {
-  claim (a * b < 0) == are_opposite(a, b) and (a * b == 0) == (a == 0 or b == 0)
 }
 
 // A line enters a triangle as often as it leaves it, unless just one of its ends is inside.
@@ -138,6 +119,8 @@ proof fn enters_once(points: [Point; 3], eye: Place, p: Place) {
   prove to_c * area == eye_b * p_a - eye_a * p_b
   prove eye_a * to_a + eye_b * to_b + eye_c * to_c == 0
   prove p_a * to_a + p_b * to_b + p_c * to_c == 0
+
+  // An eye at a corner is on both sides that meet there.
   prove if is_at(eye, a) { eye_b == 0 and eye_c == 0 }
   prove if is_at(eye, b) { eye_c == 0 and eye_a == 0 }
   prove if is_at(eye, c) { eye_a == 0 and eye_b == 0 }
