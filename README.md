@@ -52,28 +52,53 @@ The second command prints this:
 It exits with 1 for an outline that isn't a room, 2 for a wrong option or input that can't be read,
 and 3 if output can't be written.
 
-A room of 100 corners takes about a tenth of a second, and one of 1,000 a few seconds. One of 3,000
-that are mostly in sight of each other takes up to a minute, and about 1 GB.
+A room of 100 corners takes about a tenth of a second, and one of 1,000 usually a few seconds. If
+the corners are mostly in sight of each other, 1,000 can take half a minute, and 3,000 two minutes
+and about 1 GB.
 
 ## What's proved
 
-The search isn't proved. Its answer is checked on every run, in exact arithmetic, and the program
-stops with a panic and prints no plan if that check fails. It's proved that any plan which passes
-has these properties (the claims are in src/plan.stet, and their terms in src/meaning.stet):
+The claims are in src/room.stet and src/plan.stet, and their terms for walls, floor and sight in
+src/meaning.stet.
+
+**A list of corners is accepted just if it's a room:** it has three corners or more, and never
+crosses or touches itself. The room then has those same corners, in one direction or the other.
+
+The search for a plan isn't proved. Its answer is checked on every run, in exact arithmetic, and the
+program stops with a panic and prints no plan if that check fails. It's proved that any plan which
+passes is for the room that was given, and has these properties:
 
 - **The whole floor is seen.** For every point inside the walls, at any fraction of a centimeter,
   there's a post whose line to it no wall cuts across.
 - **Nobody is spare.** Each post's spot is on the floor, and a wall cuts across every other post's
   line to it.
-- **No point is in two markers' views,** so it takes as many people as markers to have one in each
-  view, and a plan that counts as the minimum has no more posts than that. That a marker's view holds
-  every point that can see the marker is only tested.
+- **The lower bound holds.** Any people who see the whole floor, in that same sense, are at least as
+  many as the markers, wherever they stand. So a plan with as many markers as posts can't be beaten.
+- **Every post and every marker is in the room,** on the floor or on a wall.
+- **A view is exact.** It's all of the floor that's seen from its post or marker, and nothing else.
+  No point is in two markers' views.
+- **A break is exact.** The floor that's given as unseen is all of the floor that no other post
+  sees, and nothing else.
+
+Where these stop:
+
+- A point, and a place where someone might stand, has coordinates that are fractions of any size.
+  Irrational ones aren't covered.
+- That views and breaks are exact isn't claimed for a point that's exactly in line with two points
+  on whole centimeters, as on a wall or the edge of a shadow. Those lines have no area, so no sliver
+  is left out.
+- The proofs start at the list of corners and end at the plan. Reading the text, and writing the
+  report, the maps and the pictures, are only tested.
 
 ## What's only tested
 
-- Views, the floor that goes unseen in a break, the markers and the SVG's colored areas are compared
-  with a plain model of sight on generated rooms. So is the rule that posts are inside the room.
-- That the search always finds a plan that passes the check, that its triangles and colors are
-  right, and that it ends with no more posts than a third of the corners.
-- Reading and refusing outlines, the report's words and the terminal's maps. Areas and pictures are
-  worked out in floats, and are approximate.
+- That the search always finds a plan that passes the check, that its colors are right, and that it
+  ends with no more posts than a third of the corners.
+- Reading an outline's text, and the words of a refusal.
+- That the report gives the plan's own posts, spots and markers, and that it and the pictures say
+  "minimum" only when there are as many markers as posts.
+- That the maps and pictures show the plan's views and breaks. On generated rooms, every character
+  of each map, and sampled points of each colored area, are compared with a plain model of sight.
+  The corners of each shape that's drawn are tested exactly.
+- Areas, maps and pictures are worked out in floats, and are approximate. That no floor counts twice
+  toward an area is tested.
