@@ -52,6 +52,13 @@ test "--svg doesn't overwrite the outline" with scenarios {
   })
 }
 
+test "--svg doesn't overwrite an outline that's given on standard input" with scenarios {
+  with_tool(() => {
+    expect run_command("--svg ell.txt", input: ell).exit_code == 2
+    expect read_file("ell.txt") == ell
+  })
+}
+
 test "pictures that can't be saved exit with 3" with scenarios {
   with_tool(() => {
     expect run_command("ell.txt --svg nowhere/plan.svg").exit_code == 3
