@@ -1,5 +1,6 @@
 // These tests run the real main on a simulated machine.
-import server/scenarios { CommandResult, read_file, run_command }
+import server/scenarios { CommandResult, read_file, run_command, write_file }
+import ./samples { Sample }
 
 const ell = "0 0\n600 0\n600 200\n200 200\n200 500\n0 500\n"
 
@@ -56,6 +57,26 @@ test "--svg doesn't overwrite an outline that's given on standard input" with sc
   with_tool(() => {
     expect run_command("--svg ell.txt", input: ell).exit_code == 2
     expect read_file("ell.txt") == ell
+  })
+}
+
+test "wherever the room comes from, --svg replaces any file but an outline" (sample: Sample)
+    with scenarios {
+  outline = sample.room().corners.map(p => "{p.x} {p.y}\n").join("")
+  (source, input) = each(("room.txt", ""), ("ell.txt", ""), ("", outline[..]), ("", ell))
+  target = each("room.txt", "./room.txt", "old.svg", "empty.svg", "new.svg")
+  with_tool(() => {
+    write_file("room.txt", "# As measured\n" + outline)
+    write_file("old.svg", "<svg/>\n")
+    write_file("empty.svg", "")
+    exit_code = run_command("{source} --svg {target}", input: input).exit_code
+
+    expect read_file("room.txt") == "# As measured\n" + outline
+    if target.ends_with(".svg") {
+      expect exit_code == 0 and read_file(target) is some(svg) and svg.ends_with("</svg>\n")
+    } else {
+      expect exit_code == 2
+    }
   })
 }
 
