@@ -32,4 +32,4 @@
 - A post's spot is printed exactly: in whole centimeters if that's found, else with up to six
   decimals, and else as fractions. An area never reads as 0, but as "less than 1 cm²".
 - In a terminal map, `@` covers `X` if they fall on the same character.
-- `--svg` replaces its file, but refuses to replace an outline that's named on the command line.
+- `--svg` replaces its file, unless that holds the outline of a room, or can't be read to find out.

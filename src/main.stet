@@ -25,10 +25,12 @@ fn read_input(file: cli.File?) -> List<u8> {
   reader.read_all()
 }
 
-fn would_overwrite_outline(options: Options) -> Bool {
-  options.outline is some(outline)
-    and options.svg is some(svg)
-    and io.is_same_file(outline.path(), svg.path())
+// This goes by what's in the file, since input from a pipe has no name to compare. Only a regular
+// file is read, because reading a named pipe or a terminal would wait.
+fn holds_outline(path: Path) -> Bool {
+  if io.stat(path)?.kind != :file { return false }
+  _ = room.parse(io.read(path).utf8_lossy()) catch room.BadOutline(_) { return false }
+  true
 }
 
 fn write_plan(plan: Plan, options: Options) {
@@ -39,10 +41,15 @@ fn write_plan(plan: Plan, options: Options) {
 fn main() -> u8 {
   options = cli.read<Options>("attendants") catch e { return cli.report(e) }
   input = read_input(options.outline) catch e { return report_error(2, "{e}") }
-  is_clash = would_overwrite_outline(options) catch e { return report_error(2, "{e}") }
-  if is_clash { return report_error(2, "--svg would overwrite the outline") }
-
   gallery = room.parse(input.utf8_lossy()) catch e { return report_error(1, "{e}") }
+  if options.svg is some(svg) {
+    is_clash = holds_outline(svg.path()) catch e {
+      return report_error(3, "can't check --svg: {e}")
+    }
+
+    if is_clash { return report_error(2, "--svg would overwrite an outline") }
+  }
+
   write_plan(Plan(gallery), options) catch e { return report_error(3, "output was lost: {e}") }
 
   0

@@ -48,7 +48,7 @@ test "--svg saves the pictures as well" with scenarios {
 test "--svg doesn't overwrite the outline" with scenarios {
   with_tool(() => {
     expect run_command("ell.txt --svg ./ell.txt")
-      == CommandResult { exit_code: 2, stderr: "attendants: --svg would overwrite the outline\n" }
+      == CommandResult { exit_code: 2, stderr: "attendants: --svg would overwrite an outline\n" }
     expect read_file("ell.txt") == ell
   })
 }
@@ -83,6 +83,17 @@ test "wherever the room comes from, --svg replaces any file but an outline" (sam
 test "pictures that can't be saved exit with 3" with scenarios {
   with_tool(() => {
     expect run_command("ell.txt --svg nowhere/plan.svg").exit_code == 3
+  })
+}
+
+test "a file that can't be read isn't replaced, since it may be an outline" with scenarios {
+  with_tool(() => {
+    write_file("locked.txt", ell)
+    scenarios.main_host().edit_disk(disk => { disk.denied = ["locked.txt"] })
+    expect run_command("--svg locked.txt", input: ell) == CommandResult {
+      exit_code: 3,
+      stderr: "attendants: can't check --svg: \"locked.txt\": access is denied\n",
+    }
   })
 }
 

@@ -10,6 +10,19 @@ grep -qF 'Post 2 at (1000, 0)' plan.svg
 # The same outline gives the same plan, from a pipe too.
 cat room.txt | "$PROGRAM" | diff out -
 
+# The pictures never replace an outline, even by way of a link.
+cp room.txt measured.txt
+ln -s room.txt link.svg
+for target in room.txt link.svg; do
+  code=0
+  "$PROGRAM" --svg "$target" < room.txt > out 2> err || code=$?
+  test "$code" = 2
+  cmp room.txt measured.txt
+done
+
+# Looking for an outline there doesn't wait on a pipe.
+"$PROGRAM" room.txt --svg /dev/stdout | grep -cF '</svg>' > /dev/null
+
 code=0
 printf '0 0\n4 4\n4 0\n0 4\n' | "$PROGRAM" > out 2> err || code=$?
 test "$code" = 1
