@@ -27,6 +27,12 @@ test "a map shows the view, the unseen floor, the spot and the other post" {
   ]
 }
 
+test "a spot that's right beside its post still shows" {
+  plan = Plan(room_of([(500, 600), (600, 700), (0, 0), (1500, 0), (250, 150), (1200, 1500)]))
+  expect "{plan.posts[1].view.eye} {plan.posts[1].lone_spot}" == "(600, 700) (600, 719)"
+  expect sketch(plan, 1).count("X") == 1
+}
+
 test "a room that's far longer than it's wide is one line or one column" {
   expect sketch(Plan(room_of([(0, 0), (10_000_000, 0), (0, 1)])), 0).lines().size == 1
   expect sketch(Plan(room_of([(0, 0), (1, 0), (0, 10_000_000)])), 0).lines().size == max_rows
