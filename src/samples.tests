@@ -33,6 +33,8 @@ pub type Shape =
   | jagged
   | vast    // out to the limits of the coordinates
   | square  // all right angles, with many walls in line
+  | wide    // so long and thin that its map is one line
+  | tall    // or one column
 
 pub type CornerCount = Int where 3 <= it <= 24
 
@@ -46,7 +48,13 @@ pub fn Sample.room(self) -> Room {
     :jagged => dented_room(edit rng, 1000, @corners)
     :vast => dented_room(edit rng, max_coordinate, @corners)
     :square => tiled_room(edit rng, @corners)
+    :wide => stretched(dented_room(edit rng, 10, @corners), 1000, 1)
+    :tall => stretched(dented_room(edit rng, 10, @corners), 1, 1000)
   }
+}
+
+fn stretched(gallery: Room, across: Int, up: Int) -> Room {
+  room_of(gallery.corners.map(p => (p.x * across, p.y * up)))
 }
 
 // Starts with a triangle, and pulls walls out to random points wherever that leaves a room.

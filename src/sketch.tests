@@ -38,11 +38,11 @@ test "a room that's far longer than it's wide is one line or one column" {
   expect sketch(Plan(room_of([(0, 0), (1, 0), (0, 10_000_000)])), 0).lines().size == max_rows
 }
 
-test "every map fits a terminal, and shows its post" (sample: Sample) {
+test "every map fits a terminal, and shows its post and its spot" (sample: Sample) {
   plan = Plan(sample.room())
   for number in 0..plan.posts.size {
     map = sketch(plan, number)
-    expect map.count("@") == 1
+    expect map.count("@") == 1 and map.count("X") == 1
     expect map.lines().size <= 24 and map.lines().all(line => line.size < 80)
   }
 }
@@ -103,7 +103,12 @@ test "by the model, each character of a map shows what's there" (sample: Sample)
         symbol = lines.get(row)?.get(column + 2) else ' '
         match symbol {
           '@' => expect grid.is_nearest(column, row, rough(eye))
-          'X' => expect grid.is_nearest(column, row, post.lone_spot.rough())
+
+          // The spot gives way to the post, but only by one character.
+          'X' => expect [(0, 0), (1, 0), (-1, 0), (0, 1), (0, -1)].any(((right, down)) => {
+            grid.is_nearest(column + right, row + down, post.lone_spot.rough())
+              and lines.get(row + down)?.get(column + right + 2) is some('X' | '@')
+          })
           'o' => expect eyes.any(
             other => other != eye and grid.is_nearest(column, row, rough(other))
           )
@@ -118,13 +123,5 @@ test "by the model, each character of a map shows what's there" (sample: Sample)
         }
       }
     }
-
-    expect map.count("X") == 1 or map.count("X") == 0 and is_under_post(grid, post)
   }
-}
-
-fn is_under_post(grid: Grid, post: plan.Post) -> Bool {
-  ((x, y), (spot_x, spot_y)) =
-    (grid.position(rough(post.view.eye)), grid.position(post.lone_spot.rough()))
-  max((x - spot_x).abs(), (y - spot_y).abs()) <= 1.0
 }
