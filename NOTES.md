@@ -31,5 +31,6 @@
   it still sees all that nobody else does.
 - A post's spot is printed exactly: in whole centimeters if that's found, else with up to six
   decimals, and else as fractions. An area never reads as 0, but as "less than 1 cm²".
-- In a terminal map, `@` covers `X` if they fall on the same character.
+- A terminal map always shows its `@` and its `X`. If they fall on the same character, `X` goes on
+  the next nearest. Either may cover another post's `o`.
 - `--svg` replaces its file, unless that holds the outline of a room, or can't be read to find out.

@@ -21,8 +21,8 @@ pub fn sketch(plan: Plan, number: Int) -> Text {
   for wall in plan.mesh.room.walls() { canvas.trace_wall(wall) }
   for corner in plan.mesh.room.corners { canvas.mark(rough(corner), '+') }
   for other in plan.posts { canvas.mark(rough(other.view.eye), 'o') }
-  canvas.mark(post.lone_spot.rough(), 'X')
   canvas.mark(rough(post.view.eye), '@')
+  canvas.mark_spot(post.lone_spot.rough())
   canvas.rows.map(row => "  {row.utf8_lossy()}".trim_end() + "\n").join("")
 }
 
@@ -53,11 +53,28 @@ fn Canvas.mark(edit self, p: Rough, symbol: u8) {
   line[column.clamp(0, line.size - 1)] = symbol
 }
 
+// Puts an X on the nearest character that isn't the post's, so that both always show.
+fn Canvas.mark_spot(edit self, spot: Rough) {
+  var free = List<(Int, Int)>()
+  for row, line in @rows {
+    for column, symbol in line {
+      if symbol != '@' { free.push((column, row)) }
+    }
+  }
+
+  nearest = free.min_by(((x, y)) => (@middle(x, y).x - spot.x).hypot(@middle(x, y).y - spot.y))
+  (column, row) = nearest else panic("a map has more than one character")
+  @rows[row][column] = 'X'
+}
+
+fn Canvas.middle(self, column: Int, row: Int) -> Rough {
+  Rough { x: @left + F64(column) * @column_width, y: @top - F64(row) * 2.0 * @column_width }
+}
+
 fn Canvas.fill(edit self, cell: Cell, symbol: u8) {
   for row in 0..@rows.size {
-    y = @top - F64(row) * 2.0 * @column_width
     for column in 0..@rows[row].size {
-      x = @left + F64(column) * @column_width
+      Rough { x, y } = @middle(column, row)
       if cell.edges.all(h => F64(h.a) * x + F64(h.b) * y + F64(h.c) >= 0.0) {
         @rows[row][column] = symbol
       }
