@@ -18,6 +18,36 @@ const ell_report = """
 
   """
 
+const cooperative: [u8] = embed "../examples/cooperative.txt"
+
+// README.md shows this.
+const cooperative_report = """
+  The room has 28 corners and 153.92 m² of floor.
+  Cutting it into triangles and three-coloring the corners gave 9 posts.
+  Dropping spare posts left 6, and exchanging posts left 4.
+
+  Post 1 is at (300, 880), and sees 53.97 m².
+    During its break 3.92 m² goes unseen, including the spot (116, 955).
+
+  Post 2 is at (520, 668), and sees 70.57 m².
+    During its break 19.25 m² goes unseen, including the spot (130, 288).
+
+  Post 3 is at (1099, 948), and sees 51.51 m².
+    During its break 24.26 m² goes unseen, including the spot (1220, 747).
+
+  Post 4 is at (1111, 165), and sees 71.57 m².
+    During its break 27.92 m² goes unseen, including the spot (1736, 887).
+
+  Lower bound: 4, since nobody can see two of these markers from anywhere:
+    Marker 1 is at (0, 520).
+    Marker 2 is at (150, 870).
+    Marker 3 is at (760, 980).
+    Marker 4 is at (1075, 285).
+
+  The whole floor is seen from 4 posts, and that is the minimum.
+
+  """
+
 fn with_tool(scene: fn()) {
   scenarios.run(main, autostart: false, files: [("ell.txt", ell)], scene)
 }
@@ -26,6 +56,13 @@ test "reads a file or standard input" with scenarios {
   with_tool(() => {
     expect run_command("ell.txt --no-maps") == CommandResult { stdout: ell_report }
     expect run_command("", input: ell) == run_command("ell.txt")
+  })
+}
+
+test "the example's posts are dropped and exchanged down to the minimum" with scenarios {
+  with_tool(() => {
+    expect run_command("--no-maps", input: cooperative)
+      == CommandResult { stdout: cooperative_report }
   })
 }
 

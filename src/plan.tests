@@ -1,5 +1,5 @@
 import ./model { Probe, probe_at, probes }
-import ./samples { Sample }
+import ./samples { Sample, room_of }
 
 test "by the model, posts are in the room, see all of it, and are each needed" (sample: Sample) {
   room = sample.room()
@@ -16,6 +16,28 @@ test "by the model, posts are in the room, see all of it, and are each needed" (
     expect eyes.filter(eye => model.sees(room, eye, spot)) == [post.view.eye]
     expect model.is_inside(post.duty, spot)
   }
+}
+
+test "a plan starts from a third of the corners, and no step adds a post" (sample: Sample) {
+  plan = Plan(sample.room())
+  expect plan.first_posts == plan.mesh.corners_colored(plan.mesh.rarest_color())
+  expect plan.posts.size <= plan.count_after_drops <= plan.first_posts.size
+
+  first = Crowd(plan.mesh, plan.first_posts)
+  has_spare = plan.first_posts.any(post => first.duty(plan.mesh, post).is_empty())
+  expect (plan.count_after_drops < plan.first_posts.size) == has_spare
+}
+
+test "markers are swapped if the first choice falls short of the count" {
+  plan = Plan(room_of([(0, 0), (70, 0), (28, 14), (35, 35), (49, 21), (63, 70)]))
+  expect Packing(plan.mesh).count() == 1
+  expect plan.markers.size == 2 and plan.is_minimum()
+}
+
+test "posts and markers are listed from left to right" (sample: Sample) {
+  plan = Plan(sample.room())
+  expect plan.posts.map(post => post.view.eye.x).is_sorted()
+  expect plan.markers.map(marker => marker.eye.x).is_sorted()
 }
 
 // The claims are about a cell's edges, but it's drawn and measured by its vertices.
