@@ -1,5 +1,5 @@
 import ./drawing { drawing }
-import ./samples { Sample, comb, pinwheel }
+import ./samples { Sample, arcade, comb, pinwheel }
 
 test "a count that matches the lower bound is called the minimum" {
   expect verdict(Plan(comb(3))) == "The whole floor is seen from 3 posts, and that is the minimum."
@@ -20,6 +20,24 @@ test "the pictures don't speak of a minimum either, unless the report does" {
 test "a report only speaks of a minimum if it has a marker for each post" (sample: Sample) {
   text = report(Plan(sample.room()), has_maps: false)
   expect text.contains("minimum") == (text.count("Post ") == max(text.count("Marker "), 1))
+}
+
+test "a lower bound that's well below the count is given as it is" {
+  plan = Plan(arcade(14))
+  expect 1 < plan.markers.size < plan.posts.size - 1
+  for text in [report(plan, has_maps: false), drawing(plan)] {
+    expect text.contains("Lower bound: {plan.markers.size}")
+    expect text.contains("seen from {plan.posts.size} posts, with none to spare.")
+    expect text.contains("but not fewer than {plan.markers.size}.")
+  }
+}
+
+test "a report gives the count after each step" (sample: Sample) {
+  plan = Plan(sample.room())
+  lines = report(plan, has_maps: false).lines()
+  expect lines[1].ends_with(" gave {posts_text(plan.first_posts.size)}.")
+  expect lines[2].contains("spare posts left {plan.count_after_drops}, ")
+  expect lines[2].ends_with("exchanging posts left {plan.posts.size}.")
 }
 
 test "a report gives each post its own figures and map, and lists the markers" (sample: Sample) {

@@ -28,6 +28,16 @@ pub fn pinwheel() -> Room {
   room_of([(0, 180), (800, 300), (1104, 10), (600, 650), (696, 1060), (400, 300)])
 }
 
+// A hall with a row of bays on each side. A long one has far fewer markers than posts.
+pub fn arcade(bays: Int) -> Room {
+  var south = List<(Int, Int)>()
+  for x in 0..bays * 400 by 400 {
+    south.extend([(x, 0), (x, -300), (x + 300, -300), (x + 300, 0)])
+  }
+
+  room_of(south + south.reversed().map(((x, y)) => (x, 2000 - y)))
+}
+
 pub type Shape =
   | cramped  // on a tiny grid, so that many corners line up
   | jagged
