@@ -102,3 +102,41 @@ test "a post's badge and its spot's ring are drawn where they are" {
   expect people.contains("<circle cx='140.00' cy='210.00' r='9'")
   expect people.contains("<circle cx='186.90' cy='303.10' r='5'")
 }
+
+test "each post's panel has its own place, area, badge and spot" (sample: Sample) {
+  plan = Plan(sample.room())
+  frame = Frame(plan.mesh.room)
+  everyone = all_posts_panel(plan, frame).people.into_text()
+  for i, post in plan.posts {
+    Panel { title, caption, people, .. } = break_panel(plan, frame, i)
+    (own, badge) = ((copy people).into_text(), frame.badge(post.view.eye, i + 1).into_text())
+    expect title == "Post {i + 1} at {post.view.eye}"
+    expect caption.ends_with("({area_text(total_area(post.duty))}).")
+    expect own.contains(badge) and everyone.contains(badge)
+
+    // The ring comes last, so that nothing covers it.
+    expect own.ends_with(frame.ring(post.lone_spot.rough()).into_text())
+  }
+}
+
+test "the first posts have the large dots, and the markers have the rings" (sample: Sample) {
+  plan = Plan(sample.room())
+  frame = Frame(plan.mesh.room)
+  dots = first_posts_panel(plan, frame).people.into_text()
+  color = paint(plan.mesh.rarest_color())
+  expect dots.count("r='7'") == plan.first_posts.size
+  for post in plan.first_posts {
+    expect dots.contains(frame.dot(post, 7.0, color).into_text())
+  }
+
+  rings = plan.markers.map(marker => frame.ring(rough(marker.eye)).into_text())
+  expect markers_panel(plan, frame).people.into_text() == rings.join("")
+}
+
+test "the panels are in rows of three, on a sheet that holds them all" {
+  svg = drawing(Plan(comb(4)))
+  places = svg.split_text("\n<g transform='translate(").map(rest => rest.cut(')').0)
+  expect places[1..].filter(place => place != "0 {caption_height}")
+    == ["24 72", "492 72", "960 72", "24 416", "492 416", "960 416", "24 760"]
+  expect svg.contains("viewBox='0 0 1404 1104'")
+}
