@@ -84,9 +84,10 @@ Where these stop:
 
 - A point, and a place where someone might stand, has coordinates that are fractions of any size.
   Irrational ones aren't covered.
-- That views and breaks are exact isn't claimed for a point that's exactly in line with two points
-  on whole centimeters, as on a wall or the edge of a shadow. Those lines have no area, so no sliver
-  is left out.
+- That views and breaks are exact isn't claimed for a point that's exactly in line with two possible
+  corners, which are the points on whole centimeters within the limit of 100 km. That leaves out the
+  walls and the edges of shadows, and every point with only a few decimals. But it's proved that any
+  piece of a view or a break, however thin, has points that aren't left out.
 - The proofs start at the list of corners and end at the plan. Reading the text, and writing the
   report, the maps and the pictures, are only tested.
 

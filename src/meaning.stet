@@ -79,8 +79,9 @@ pub spec fn bearing(eye: Place, corner: Point, p: Place) -> Int {
     + (eye.x * corner.y - eye.y * corner.x) * p.w
 }
 
-// Whether the place is on no line through two whole points. That leaves out every wall and every
-// edge of a shadow, where sight is a matter of definition. The lines have no area between them.
+// Whether the place is on no line through two Points. That leaves out every wall and every edge of
+// a shadow, where sight is a matter of definition. It relies on a Point's coordinates having a
+// limit, since any place is in line with some two whole points.
 pub spec fn is_off_lines(p: Place) -> Bool {
   p.w > 0 and every a: Point {
     every b: Point { a == b or side(a, b, p) != 0 }

@@ -1,6 +1,6 @@
 // For proofs: a place that's so near to another that no line which matters comes between them.
-import ./cells { HalfPlane, level }
-import ./meaning { Place, bearing, side }
+import ./cells { HalfPlane, all_hold, holds, level }
+import ./meaning { Place, bearing, is_off_lines, side }
 import ./plane { Point, max_coordinate }
 
 pub spec fn size_of(p: Place) -> Int { p.x.abs() + p.y.abs() + p.w.abs() }
@@ -19,10 +19,31 @@ pub spec fn near(p: Place, q: Place, span: Int) -> Place {
   Place { x: weight * p.x + q.x, y: weight * p.y + q.y, w: weight * p.w + q.w }
 }
 
+pub spec fn rightward() -> Place { Place { x: 1, y: 0, w: 0 } }
+pub spec fn upward() -> Place { Place { x: 0, y: 1, w: 0 } }
+
 // Whether the value has the sign of `first`, or of `second` if that's 0.
 pub spec fn follows(value: Int, first: Int, second: Int) -> Bool {
   lead = if first != 0 { first } else { second }
   (value > 0) == (lead > 0) and (value < 0) == (lead < 0)
+}
+
+// The claims about views and duties leave out the places on some lines. But a cell that holds any
+// place holds one that's off them all, however thin it is.
+pub proof fn no_sliver_is_left_out(region: [HalfPlane], p: Place) {
+  require all_hold(region, p)
+  claim any q: Place { is_off_lines(q) and all_hold(region, q) }
+
+  // This is the nudge by which `holds` breaks ties: a little to the right, and far less upward.
+  spec aside = near(p, rightward(), point_size)
+  spec nudged = near(aside, upward(), point_size)
+  near_sides(p, rightward(), point_size)
+  near_sides(aside, upward(), point_size)
+  prove is_off_lines(nudged)
+  prove every h in region { holds(h, nudged) } by {
+    near_level(h, p, rightward(), point_size)
+    near_level(h, aside, upward(), point_size)
+  }
 }
 
 pub proof fn near_level(h: HalfPlane, p: Place, q: Place, span: Int) {

@@ -9,7 +9,9 @@ import ../meaning {
   Place, are_opposite, bearing, blocks, is_floor, is_off_lines, place_of, sees, side, watch_floor,
 }
 import ../mesh { triangle_has }
-import ../nearness { follows, near, near_bearings, near_level, near_sides, point_size, size_of }
+import ../nearness {
+  follows, near, near_bearings, near_level, near_sides, point_size, rightward, size_of, upward,
+}
 import ../plane { Point, Segment }
 import ../sight { View }
 import ../tiling {
@@ -112,9 +114,6 @@ spec fn middle(points: [Point; 3]) -> Place {
     w: 3,
   }
 }
-
-spec fn rightward() -> Place { Place { x: 1, y: 0, w: 0 } }
-spec fn upward() -> Place { Place { x: 0, y: 1, w: 0 } }
 
 // The middle of a triangle, moved a little to the right and far less upward, to be off every line.
 spec fn loose_place(points: [Point; 3], span: Int) -> Place {
