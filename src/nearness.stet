@@ -37,9 +37,13 @@ pub proof fn no_sliver_is_left_out(region: [HalfPlane], p: Place) {
   // This is the nudge by which `holds` breaks ties: a little to the right, and far less upward.
   spec aside = near(p, rightward(), point_size)
   spec nudged = near(aside, upward(), point_size)
+
+  // No line runs both rightward and upward, so one step or the other leaves it.
   near_sides(p, rightward(), point_size)
   near_sides(aside, upward(), point_size)
   prove is_off_lines(nudged)
+
+  // Neither step crosses an edge of the cell.
   prove every h in region { holds(h, nudged) } by {
     near_level(h, p, rightward(), point_size)
     near_level(h, aside, upward(), point_size)
