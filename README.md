@@ -47,14 +47,14 @@ The second command prints this:
   post of its own. If there are fewer markers than posts, the report gives both numbers and doesn't
   say "minimum". The plan may still be the best one.
 - **`--svg`** saves a sheet of pictures for a browser: the colored triangles, the plan, the markers'
-  views, and each volunteer's view and break.
+  views, and each volunteer's view and break. It never replaces a file that holds a room's outline.
 
 It exits with 1 for an outline that isn't a room, 2 for a wrong option or input that can't be read,
-and 3 if output can't be written.
+and 3 if output can't be written. A closed pipe, as with `| head`, ends it quietly with 141.
 
 A room of 100 corners takes about a tenth of a second, and one of 1,000 usually a few seconds. If
-the corners are mostly in sight of each other, 1,000 can take half a minute, and 3,000 two minutes
-and about 1 GB.
+the corners are mostly in sight of each other, 500 can take 20 seconds, and 3,000 several minutes
+and about 1 GB. A round hall of 10,000 takes over two minutes and 11 GB.
 
 ## What's proved
 
@@ -95,9 +95,11 @@ Where these stop:
 
 - That the search always finds a plan that passes the check, that its colors are right, and that it
   ends with no more posts than a third of the corners.
-- Reading an outline's text, and the words of a refusal.
-- That the report gives the plan's own posts, spots and markers, and that it and the pictures say
+- Reading an outline's text, the words of a refusal, and that `--svg` leaves outlines alone.
+- That the report and the pictures give the plan's own counts, posts, spots and markers, and say
   "minimum" only when there are as many markers as posts.
+- That nobody sees two markers at once. What's proved is the bound itself, and that the markers'
+  views don't meet. A line that squeezes between two corners isn't in a view (see NOTES.md).
 - That the maps and pictures show the plan's views and breaks. On generated rooms, every character
   of each map, and sampled points of each colored area, are compared with a plain model of sight.
   The corners of each shape that's drawn are tested exactly.
