@@ -1,10 +1,10 @@
-// attendants [OUTLINE] [--svg FILE] [--no-maps]
+// attendants [OUTLINE] [--svg FILE] [--no-maps] [--brief]
 import cli
 import io
 import system
 import ./drawing { drawing }
 import ./plan { Plan }
-import ./report { report }
+import ./report { brief_report, report }
 import ./room
 
 // Chooses posts from which volunteers see the whole floor of a gallery.
@@ -12,6 +12,7 @@ data Options {
   outline: cli.File?,  // one corner on each line, as x and y in cm (default: standard input)
   svg: cli.File?,      // also save the plan as pictures
   no_maps: Bool,       // print only the words
+  brief: Bool,         // print only the report's first and last lines
 }
 
 Options is cli.Cli { outline as "OUTLINE", svg as "--svg FILE" }
@@ -35,7 +36,13 @@ fn holds_outline(path: Path) -> Bool {
 
 fn write_plan(plan: Plan, options: Options) {
   if options.svg is some(svg) { io.save_or_print(svg.path(), add => add(drawing(plan))) }
-  io.with_stdout(add => add(report(plan, has_maps: not options.no_maps)))
+  text = if options.brief {
+    brief_report(plan)
+  } else {
+    report(plan, has_maps: not options.no_maps)
+  }
+
+  io.with_stdout(add => add(text))
 }
 
 fn main() -> u8 {

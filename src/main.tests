@@ -137,3 +137,15 @@ test "a file that can't be read isn't replaced, since it may be an outline" with
 test "maps are printed unless --no-maps is given" with scenarios {
   with_tool(() => { expect run_command("ell.txt").stdout.contains("|####") })
 }
+
+test "--brief prints the first and last lines, and --svg still saves everything" with scenarios {
+  with_tool(() => {
+    expect run_command("--brief --svg brief.svg", input: ell) == CommandResult {
+      stdout: "The room has 6 corners and 18.00 m² of floor.\n"
+        + "The whole floor is seen from 1 post, and that is the minimum.\n",
+    }
+
+    _ = run_command("--svg full.svg", input: ell)
+    expect read_file("brief.svg") is some(svg) and read_file("full.svg") == svg
+  })
+}

@@ -1,12 +1,12 @@
 // The plan in words.
 import ./cells { total_area }
 import ./plan { Plan }
+import ./room { Room }
 import ./sketch { legend, sketch }
 
 pub fn report(plan: Plan, has_maps: Bool) -> Text {
-  room = plan.mesh.room
   var text = """
-    The room has {room.corners.size} corners and {area_text(room.area())} of floor.
+    {room_text(plan.mesh.room)}
     Cutting it into triangles and three-coloring the corners gave {posts_text(plan.first_posts.size)}.
     Dropping spare posts left {plan.count_after_drops}, and exchanging posts left {plan.posts.size}.
 
@@ -23,6 +23,13 @@ pub fn report(plan: Plan, has_maps: Bool) -> Text {
   }
 
   text + "\n" + markers_text(plan) + "\n" + verdict(plan) + "\n"
+}
+
+// Returns just the report's first and last lines.
+pub fn brief_report(plan: Plan) -> Text { "{room_text(plan.mesh.room)}\n{verdict(plan)}\n" }
+
+fn room_text(room: Room) -> Text {
+  "The room has {room.corners.size} corners and {area_text(room.area())} of floor."
 }
 
 fn markers_text(plan: Plan) -> Text {

@@ -60,3 +60,9 @@ test "a report gives each post its own figures and map, and lists the markers" (
     expect text.contains(line) == (plan.markers.size > 1)
   }
 }
+
+test "a brief report is the full one's first and last lines" (sample: Sample) {
+  plan = Plan(sample.room())
+  lines = report(plan, has_maps: true).lines()
+  expect brief_report(plan) == "{lines[0]}\n{lines[lines.size - 1]}\n"
+}
