@@ -87,7 +87,7 @@ test "each view passes, and none with a part left out or cut short" (sample: Sam
   mesh = Mesh(sample.room())
   (floor, targets) = (Tiling(mesh), model.probes(mesh.room))
   target = targets[Int(choice) % targets.size]
-  for eye in mesh.room.corners + [point(Int(target.x / target.w), Int(target.y / target.w))] {
+  for eye in mesh.corners + [point(Int(target.x / target.w), Int(target.y / target.w))] {
     view = sight.view_from(mesh, eye) else continue
     expect is_true_view(floor, view)
     for i, sector in view.fan {

@@ -27,7 +27,7 @@ pub type Packing {
 pub fn Packing.new(mesh: Mesh) -> Packing {
   eyes = Set.of(nooks(mesh.room.walls())).keys()
   views = sight.shortlist(mesh, eyes, prefer: :narrowest).sorted_by(view => total_area(view.fan))
-  var by_corner = List.filled(mesh.room.corners.size, BitSet())
+  var by_corner = List.filled(mesh.corners.size, BitSet())
   var by_triangle = List.filled(mesh.triangles.size, BitSet())
   for i, view in views {
     for corner in view.corners { by_corner[corner].add(i) }

@@ -11,14 +11,14 @@ test "each end of an L has the far part of its own arm as its duty" {
 
 test "dropping spares from every corner of a comb leaves one post for each tooth" {
   mesh = Mesh(comb(4))
-  var crowd = Crowd(mesh, mesh.room.corners)
+  var crowd = Crowd(mesh, mesh.corners)
   crowd.drop_spares(mesh)
   expect crowd.views.size == 4
 }
 
 test "after dropping spares, all is seen, and a duty is what just that post sees" (sample: Sample) {
   mesh = Mesh(sample.room())
-  var crowd = Crowd(mesh, mesh.room.corners)
+  var crowd = Crowd(mesh, mesh.corners)
   crowd.drop_spares(mesh)
 
   posts = crowd.views.keys()

@@ -44,7 +44,7 @@ pub fn drawing(plan: Plan) -> Text {
   }
 
   (width, height) = (columns * step_x, heading_height + panels.size.ceil_div(columns) * step_y)
-  walls = frame.path(plan.mesh.room.corners.map(corner => rough(corner)))
+  walls = frame.path(plan.mesh.room.outline.corners.map(corner => rough(corner)))
   others = plan.posts.map(post => frame.dot(post.view.eye, 3.5, ink))
   sheet: Html = """
     <svg xmlns='http://www.w3.org/2000/svg' width='{width}' height='{height}' viewBox='0 0 {width} {height}' font-family='sans-serif' stroke-linejoin='round'>
@@ -75,7 +75,7 @@ fn first_posts_panel(plan: Plan, frame: Frame) -> Panel {
   triangles = frame.paths(List.filled_by(mesh.triangles.size, i => cells.triangle(mesh.points(i))))
   rarest = mesh.rarest_color()
   var dots = List<Html>()
-  for i, corner in mesh.room.corners {
+  for i, corner in mesh.corners {
     color = mesh.colors[i]
     dots.push(frame.dot(corner, if color == rarest { 7.0 } else { 3.5 }, paint(color)))
   }
@@ -135,7 +135,7 @@ fn break_panel(plan: Plan, frame: Frame, i: Int) -> Panel {
 data Frame { left: F64, top: F64, scale: F64, height: Int }
 
 fn Frame.new(room: Room) -> Frame {
-  (low, high) = room.bounds()
+  (low, high) = room.outline.bounds()
   scale = map_size / F64(max(high.x - low.x, high.y - low.y))
   height = (F64(high.y - low.y) * scale).ceil().to_int() else panic("it's at most the map's size")
   Frame { left: F64(low.x), top: F64(high.y), scale, height }

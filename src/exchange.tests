@@ -30,7 +30,7 @@ test "a post leaves the corners if that saves someone" {
     (309, -951),
     (81, -59),
   ]))
-  var posts = Crowd(mesh, mesh.room.corners)
+  var posts = Crowd(mesh, mesh.corners)
   posts.drop_spares(mesh)
   expect posts.views.size == 2
   exchange_posts(mesh, edit posts)
@@ -39,7 +39,7 @@ test "a post leaves the corners if that saves someone" {
 
 test "exchanges keep the floor seen, add no post and leave none spare" (sample: Sample) {
   mesh = Mesh(sample.room())
-  var posts = Crowd(mesh, mesh.room.corners)
+  var posts = Crowd(mesh, mesh.corners)
   posts.drop_spares(mesh)
   before = posts.views.size
   exchange_posts(mesh, edit posts)

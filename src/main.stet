@@ -30,7 +30,7 @@ fn read_input(file: cli.File?) -> List<u8> {
 // file is read, because reading a named pipe or a terminal would wait.
 fn holds_outline(path: Path) -> Bool {
   if io.stat(path)?.kind != :file { return false }
-  _ = room.parse(io.read(path).utf8_lossy()) catch room.BadOutline(_) { return false }
+  _ = room.parse(io.read(path).utf8_lossy()) catch room.BadLayout(_) { return false }
   true
 }
 

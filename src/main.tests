@@ -99,7 +99,7 @@ test "--svg doesn't overwrite an outline that's given on standard input" with sc
 
 test "wherever the room comes from, --svg replaces any file but an outline" (sample: Sample)
     with scenarios {
-  outline = sample.room().corners.map(p => "{p.x} {p.y}\n").join("")
+  outline = sample.room().outline.corners.map(p => "{p.x} {p.y}\n").join("")
   (source, input) = each(("room.txt", ""), ("ell.txt", ""), ("", outline[..]), ("", ell))
   target = each("room.txt", "./room.txt", "old.svg", "empty.svg", "new.svg")
   with_tool(() => {

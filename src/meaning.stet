@@ -54,8 +54,8 @@ pub spec fn keep_apart(a: Segment, b: Segment) -> Bool {
   }
 }
 
-// An outline is a room if it has three corners or more, and never crosses or touches itself.
-pub spec fn is_room(corners: [Point]) -> Bool {
+// An outline has three corners or more, and never crosses or touches itself.
+pub spec fn is_outline(corners: [Point]) -> Bool {
   corners.size >= 3 and every i in 0..corners.size {
     every j in 0..corners.size {
       i == j

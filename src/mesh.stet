@@ -12,24 +12,26 @@ pub type Color = red | green | blue
 
 pub type Mesh {
   pub readonly room: Room,
+  pub readonly corners: List<Point>,  // all of the room's
   pub readonly triangles: List<Triangle>,
   pub readonly colors: List<Color>,  // one for each of the room's corners
 }
 
 pub fn Mesh.new(take room: Room) -> Mesh {
-  ears = clip_ears(room.corners)
-  colors = color_corners(ears, room.corners.size)
-  Mesh { room, triangles: link_neighbors(ears), colors }
+  corners = room.corners()
+  ears = clip_ears(corners)
+  colors = color_corners(ears, corners.size)
+  Mesh { room, corners, triangles: link_neighbors(ears), colors }
 }
 
 pub fn Mesh.points(self, triangle: Int) -> [Point; 3] {
   [a, b, c] = @triangles[triangle].corners
-  [@room.corners[a], @room.corners[b], @room.corners[c]]
+  [@corners[a], @corners[b], @corners[c]]
 }
 
 pub fn Mesh.corners_colored(self, color: Color) -> List<Point> {
   var corners = List<Point>()
-  for i, corner in @room.corners {
+  for i, corner in @corners {
     if @colors[i] == color { corners.push(corner) }
   }
 

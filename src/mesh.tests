@@ -3,7 +3,7 @@ import ./samples { Sample, comb, ell }
 
 test "the triangles have the room's area, and no side crosses a wall" (sample: Sample) {
   mesh = Mesh(sample.room())
-  expect mesh.triangles.size == mesh.room.corners.size - 2
+  expect mesh.triangles.size == mesh.corners.size - 2
 
   var double_area = 0
   for triangle in 0..mesh.triangles.size {
@@ -37,7 +37,7 @@ test "each triangle has all three colors, and the rarest has at most a third" (s
     expect Set.of(triangle.corners.map(corner => mesh.colors[corner])).size == 3
   }
 
-  expect mesh.corners_colored(mesh.rarest_color()).size <= mesh.room.corners.size / 3
+  expect mesh.corners_colored(mesh.rarest_color()).size <= mesh.corners.size / 3
 }
 
 test "a comb starts with a post for each tooth" {

@@ -18,8 +18,8 @@ fn is_open(room: Room, eye: Point, target: Probe, side: i128) -> Bool {
   if dx == 0 and dy == 0 { return true }
 
   var walls_ahead = 0
-  for i, a in room.corners {
-    b = room.corners[(i + 1) % room.corners.size]
+  for i, a in room.outline.corners {
+    b = room.outline.corners[(i + 1) % room.outline.corners.size]
     a_is_aside = side * (dx * (a.y - eye.y) - dy * (a.x - eye.x)) > 0
     b_is_aside = side * (dx * (b.y - eye.y) - dy * (b.x - eye.x)) > 0
     if a_is_aside == b_is_aside { continue }
@@ -38,7 +38,7 @@ fn is_open(room: Room, eye: Point, target: Probe, side: i128) -> Bool {
 }
 
 pub fn is_in_room(room: Room, target: Probe) -> Bool {
-  room.corners.any(corner => {
+  room.outline.corners.any(corner => {
     (target.x != target.w * corner.x or target.y != target.w * corner.y)
       and sees(room, corner, target)
   })
@@ -46,13 +46,13 @@ pub fn is_in_room(room: Room, target: Probe) -> Bool {
 
 // The corners, the middle of each wall, and a grid over the room.
 pub fn probes(room: Room) -> List<Probe> {
-  var all = room.corners.map(corner => probe_at(corner))
+  var all = room.outline.corners.map(corner => probe_at(corner))
   for wall in room.walls() {
     all.push(Probe { x: wall.from.x + wall.to.x, y: wall.from.y + wall.to.y, w: 2 })
   }
 
-  xs = room.corners.map(corner => corner.x).sorted()
-  ys = room.corners.map(corner => corner.y).sorted()
+  xs = room.outline.corners.map(corner => corner.x).sorted()
+  ys = room.outline.corners.map(corner => corner.y).sorted()
   for i in 0..=16 {
     for j in 0..=16 {
       x = xs[0] * (16 - i) + xs[xs.size - 1] * i

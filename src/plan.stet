@@ -5,11 +5,11 @@ import ./cells { Cell, Spot }
 import ./crowd { Crowd }
 import ./evidence
 import ./exchange { Exchanger }
-import ./meaning { Place, is_floor, is_in_room, outline_walls, place_of, sees, watch_floor }
+import ./meaning { Place, is_floor, is_in_room, place_of, sees, watch_floor }
 import ./mesh { Mesh }
 import ./plane { Point }
 import ./proofs/lower_bound { each_marker_takes_a_person }
-import ./room { Room }
+import ./room { Room, walls_in }
 import ./sight { View }
 import ./tiling { Tiling }
 
@@ -31,44 +31,32 @@ pub type Plan {
 }
   // Every point of the floor is seen from some post.
   claim every p: Place {
-    if is_floor(outline_walls(@mesh.room.corners), p) {
-      any post in @posts {
-        sees(outline_walls(@mesh.room.corners), place_of(post.view.eye), p)
-      }
+    if is_floor(walls_in(@mesh.room), p) {
+      any post in @posts { sees(walls_in(@mesh.room), place_of(post.view.eye), p) }
     }
   }
   // Each post's lone spot is on the floor, and is seen from that post and from no other.
   claim every i in 0..@posts.size {
-    is_floor(outline_walls(@mesh.room.corners), @posts[i].lone_spot.place())
-      and every j in 0..@posts.size {
-        sees(
-          outline_walls(@mesh.room.corners),
-          place_of(@posts[j].view.eye),
-          @posts[i].lone_spot.place(),
-        ) == (j == i)
-      }
+    is_floor(walls_in(@mesh.room), @posts[i].lone_spot.place()) and every j in 0..@posts.size {
+      sees(walls_in(@mesh.room), place_of(@posts[j].view.eye), @posts[i].lone_spot.place())
+        == (j == i)
+    }
   }
   // Every post and every marker is in the room.
-  claim every post in @posts {
-    is_in_room(outline_walls(@mesh.room.corners), place_of(post.view.eye))
-  }
-  claim every marker in @markers {
-    is_in_room(outline_walls(@mesh.room.corners), place_of(marker.eye))
-  }
+  claim every post in @posts { is_in_room(walls_in(@mesh.room), place_of(post.view.eye)) }
+  claim every marker in @markers { is_in_room(walls_in(@mesh.room), place_of(marker.eye)) }
   // A view is all of the floor that's seen from its post or its marker, and no more.
   claim every post in @posts {
-    is_view_from(outline_walls(@mesh.room.corners), post.view.eye, post.view.fan)
+    is_view_from(walls_in(@mesh.room), post.view.eye, post.view.fan)
   }
-  claim every marker in @markers {
-    is_view_from(outline_walls(@mesh.room.corners), marker.eye, marker.fan)
-  }
+  claim every marker in @markers { is_view_from(walls_in(@mesh.room), marker.eye, marker.fan) }
   // A post's duty is all of the floor that no other post sees, and no more.
   claim every i in 0..@posts.size {
-    is_duty_of(outline_walls(@mesh.room.corners), @posts.map(post => post.view), i, @posts[i].duty)
+    is_duty_of(walls_in(@mesh.room), @posts.map(post => post.view), i, @posts[i].duty)
   }
   // Wherever people stand, it takes as many as there are markers to see the whole floor.
   claim every people: [Place] {
-    if watch_floor(outline_walls(@mesh.room.corners), people) { people.size >= @markers.size }
+    if watch_floor(walls_in(@mesh.room), people) { people.size >= @markers.size }
   }
   // No point is in two markers' views.
   claim every p: Place {
@@ -78,7 +66,7 @@ pub type Plan {
   }
 
 pub fn Plan.new(take room: Room) -> Plan {
-  claim result.mesh.room.corners == (old room).corners
+  claim result.mesh.room == old room
 
   mesh = Mesh(room)
   first_posts = mesh.corners_colored(mesh.rarest_color())
@@ -114,17 +102,14 @@ pub fn Plan.is_minimum(self) -> Bool { @markers.size == @posts.size }
 
 // No count that's called the minimum can be beaten, and no lower bound is above the true minimum.
 pub proof fn lower_bound_holds(plan: Plan, people: [Place]) {
-  require watch_floor(outline_walls(plan.mesh.room.corners), people)
+  require watch_floor(walls_in(plan.mesh.room), people)
   claim people.size >= plan.markers.size
   claim if plan.is_minimum() { people.size >= plan.posts.size }
 }
 
 // The posts watch the floor in the very sense in which fewer people can't.
 pub proof fn posts_watch_floor(plan: Plan) {
-  claim watch_floor(
-    outline_walls(plan.mesh.room.corners),
-    plan.posts.map(post => place_of(post.view.eye)),
-  )
+  claim watch_floor(walls_in(plan.mesh.room), plan.posts.map(post => place_of(post.view.eye)))
 }
 
 // Looks for fewer posts and for more markers in turn, until their numbers meet or neither search

@@ -5,7 +5,7 @@ test "by the model, posts are in the room, see all of it, and are each needed" (
   room = sample.room()
   plan = Plan(room)
   eyes = plan.posts.map(post => post.view.eye)
-  expect eyes.size <= room.corners.size / 3
+  expect eyes.size <= room.corners().size / 3
   expect eyes.all(eye => model.is_in_room(room, probe_at(eye)))
   for target in probes(room) {
     expect eyes.any(eye => model.sees(room, eye, target)) == model.is_in_room(room, target)

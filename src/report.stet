@@ -29,7 +29,7 @@ pub fn report(plan: Plan, has_maps: Bool) -> Text {
 pub fn brief_report(plan: Plan) -> Text { "{room_text(plan.mesh.room)}\n{verdict(plan)}\n" }
 
 fn room_text(room: Room) -> Text {
-  "The room has {room.corners.size} corners and {area_text(room.area())} of floor."
+  "The room has {room.outline.corners.size} corners and {area_text(room.area())} of floor."
 }
 
 fn markers_text(plan: Plan) -> Text {

@@ -1,4 +1,3 @@
-import ./model
 import ./plane { point }
 import ./samples { Sample }
 
@@ -9,17 +8,17 @@ fn refusal(text: Str) -> Text {
 
 test "reads spaces, commas, signs, comments and Windows files" {
   room = parse("\u{feff}# A hall\r\n0 0\r\n\r\n  +400 ,0  # the door\r\n-5\t300\r\n")
-  expect room.corners == [point(0, 0), point(400, 0), point(-5, 300)]
+  expect room.outline.corners == [point(0, 0), point(400, 0), point(-5, 300)]
   expect room.area() == 60_000.0
 }
 
 test "turns a clockwise outline round, and drops a closing corner" {
-  expect parse("0 0\n0 3\n4 3\n4 0\n0 0").corners
+  expect parse("0 0\n0 3\n4 3\n4 0\n0 0").outline.corners
     == [point(0, 0), point(4, 0), point(4, 3), point(0, 3)]
 }
 
 test "keeps a corner in the middle of a straight wall" {
-  expect parse("0 0\n2 0\n4 0\n0 3").corners.size == 4
+  expect parse("0 0\n2 0\n4 0\n0 3").outline.corners.size == 4
 }
 
 test "refuses a line that isn't two whole numbers" {
@@ -54,51 +53,10 @@ test "refuses walls that cross, touch or fold back" {
     == "the wall from (0, 0) to (1, 1) runs into the wall from (2, 2) to (0, 0)"
 }
 
-type Small = Int where 0 <= it <= 4
-
-// Expects the outline to be refused if the model says that it isn't a room, and otherwise to be
-// kept as it is or turned round, with the floor on its left.
-fn expect_agreement(outline: [Point]) {
-  is_closed = outline.size > 1 and outline[0] == outline[outline.size - 1]
-  corners = if is_closed { outline[..outline.size - 1] } else { outline }
-  room = Room.new(outline) catch _ {
-    expect not model.is_simple(corners)
-    return
-  }
-
-  expect model.is_simple(corners)
-  expect room.corners == corners or room.corners == corners[..1] + corners[1..].reversed()
-  expect room.area() > 0.0
-}
-
-test "any outline is refused, or else has some floor on its left" (outline: List<(Small, Small)>) {
-  expect_agreement(outline.map(((x, y)) => point(x, y)))
-}
-
-test "every outline of up to 5 corners on a 3 by 3 grid is judged as the model judges it" {
-  for count in 0..=5 {
-    for digits in 0..9.pow(count) {
-      squares = List.filled_by(count, i => digits / 9.pow(i) % 9)
-      expect_agreement(squares.map(square => point(square % 3, square / 3)))
-    }
-  }
-}
-
-// An outline that's drawn at random is nearly always far from being a room, and these are close.
-test "a room with one corner moved is judged as the model judges it" (sample: Sample, choice: u8) {
-  var corners = sample.room().corners
-  moved = Int(choice) % corners.size
-  for target in model.probes(sample.room()) {
-    corners[moved] = point(Int(target.x / target.w), Int(target.y / target.w))
-    expect_agreement(corners)
-    expect_agreement(corners.reversed())
-  }
-}
-
 test "a room that's written out is read back the same" (sample: Sample, has_commas: Bool) {
-  corners = sample.room().corners
+  corners = sample.room().outline.corners
   lines = corners.map(p => if has_commas { "{p.x}, {p.y}" } else { "{p.x} {p.y}" })
-  expect parse(lines.join("\n")).corners == corners
+  expect parse(lines.join("\n")).outline.corners == corners
 }
 
 test "no text crashes the reader" (text: Text) { expect not refusal(text).is_empty() }

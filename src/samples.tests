@@ -1,11 +1,14 @@
 // Rooms for the tests.
 import random
+import ./outline { Outline }
 import ./plane { Point, max_coordinate, point }
 import ./room { Room }
 
-pub fn room_of(corners: [(Int, Int)]) -> Room {
-  Room.new(corners.map(((x, y)) => point(x, y))) catch e { panic("{e}") }
+pub fn outline_of(corners: [(Int, Int)]) -> Outline {
+  Outline(corners.map(((x, y)) => point(x, y))) catch e { panic("{e.message("a sample")}") }
 }
+
+pub fn room_of(corners: [(Int, Int)]) -> Room { Room(outline_of(corners)) }
 
 pub fn ell() -> Room {
   room_of([(0, 0), (600, 0), (600, 200), (200, 200), (200, 500), (0, 500)])
@@ -51,7 +54,9 @@ pub type CornerCount = Int where 3 <= it <= 24
 // A recipe for a random room.
 pub data Sample { shape: Shape, corners: CornerCount, seed: u32 }
 
-pub fn Sample.room(self) -> Room {
+pub fn Sample.room(self) -> Room { Room(@outline()) }
+
+pub fn Sample.outline(self) -> Outline {
   var rng = random.new(@seed)
   match @shape {
     :cramped => dented_room(edit rng, 4, @corners)
@@ -63,34 +68,34 @@ pub fn Sample.room(self) -> Room {
   }
 }
 
-fn stretched(gallery: Room, across: Int, up: Int) -> Room {
-  room_of(gallery.corners.map(p => (p.x * across, p.y * up)))
+fn stretched(gallery: Outline, across: Int, up: Int) -> Outline {
+  outline_of(gallery.corners.map(p => (p.x * across, p.y * up)))
 }
 
 // Starts with a triangle, and pulls walls out to random points wherever that leaves a room.
-fn dented_room(edit rng: random.Rng, reach: Int, corner_count: Int) -> Room {
-  var gallery = room_of([(-reach, -reach), (reach, -reach), (0, reach)])
+fn dented_room(edit rng: random.Rng, reach: Int, corner_count: Int) -> Outline {
+  var gallery = outline_of([(-reach, -reach), (reach, -reach), (0, reach)])
   for _ in 0..corner_count * 5 {
     if gallery.corners.size == corner_count { break }
     var corners = copy gallery.corners
     corner = point(rng.below(2 * reach + 1) - reach, rng.below(2 * reach + 1) - reach)
     corners.insert(rng.below(corners.size), corner)
-    gallery = Room.new(corners) catch _ { continue }
+    gallery = Outline(corners) catch _ { continue }
   }
 
   gallery
 }
 
 // Starts with one tile, and adds a tile behind a random wall wherever that leaves a room.
-fn tiled_room(edit rng: random.Rng, tile_count: Int) -> Room {
-  var gallery = room_of([(0, 0), (10, 0), (10, 10), (0, 10)])
+fn tiled_room(edit rng: random.Rng, tile_count: Int) -> Outline {
+  var gallery = outline_of([(0, 0), (10, 0), (10, 10), (0, 10)])
   for _ in 1..tile_count {
     at = rng.below(gallery.corners.size)
     wall = gallery.walls()[at]
     (dx, dy) = (wall.to.y - wall.from.y, wall.from.x - wall.to.x)
     tile = [wall.from, wall.to].map(p => point(p.x + dx, p.y + dy))
     corners: List<Point> = gallery.corners[..at + 1] + tile + gallery.corners[at + 1..]
-    gallery = Room.new(corners) catch _ { continue }
+    gallery = Outline(corners) catch _ { continue }
   }
 
   gallery

@@ -65,7 +65,7 @@ fn View.follow(edit self, mesh: Mesh, beam: Beam, edit beams: List<Beam>) {
   entry = mesh.triangles[triangle].neighbors.find(beam.triangle) else panic("links go both ways")
   (right_side, left_side) = ((entry + 1) % 3, (entry + 2) % 3)
   corner = mesh.triangles[triangle].corners[left_side]
-  apex = mesh.room.corners[corner]
+  apex = mesh.corners[corner]
   (past_right, before_left) = (wedge[0].height(apex), wedge[1].height(apex))
   if past_right >= 0 and before_left >= 0 { @corners.push(corner) }
   if past_right > 0 {

@@ -14,8 +14,8 @@ test "there's no view from outside" { expect view_from(Mesh(ell()), point(201, 2
 test "sight doesn't squeeze between corners on opposite sides" {
   zigzag = room_of([(0, 0), (4, 0), (4, 2), (9, 2), (9, 4), (3, 4), (3, 2), (0, 2)])
   view = view_from(Mesh(zigzag), point(0, 2)) else panic("a corner is inside")
-  expect view.corners.map(i => zigzag.corners[i]).has(point(3, 2))
-  expect not view.corners.map(i => zigzag.corners[i]).has(point(9, 2))
+  expect view.corners.map(i => zigzag.corners()[i]).has(point(3, 2))
+  expect not view.corners.map(i => zigzag.corners()[i]).has(point(9, 2))
 }
 
 test "a view has exactly the points that the model sees" (sample: Sample, choice: u16) {
@@ -35,7 +35,7 @@ test "a view has exactly the points that the model sees" (sample: Sample, choice
     expect model.touches(patches, target) == is_seen
   }
 
-  for i, corner in mesh.room.corners {
+  for i, corner in mesh.corners {
     expect view.corners.has(i) == model.sees(mesh.room, eye, probe_at(corner))
   }
 

@@ -19,7 +19,7 @@ pub fn sketch(plan: Plan, number: Int) -> Text {
   for sector in post.view.fan { canvas.fill(sector, '.') }
   for cell in post.duty { canvas.fill(cell, '#') }
   for wall in plan.mesh.room.walls() { canvas.trace_wall(wall) }
-  for corner in plan.mesh.room.corners { canvas.mark(rough(corner), '+') }
+  for corner in plan.mesh.corners { canvas.mark(rough(corner), '+') }
   for other in plan.posts { canvas.mark(rough(other.view.eye), 'o') }
   canvas.mark(rough(post.view.eye), '@')
   canvas.mark_spot(post.lone_spot.rough())
@@ -30,7 +30,7 @@ pub fn sketch(plan: Plan, number: Int) -> Text {
 type Canvas { left: F64, top: F64, column_width: F64, rows: List<List<u8>> }
 
 fn Canvas.new(room: Room) -> Canvas {
-  (low, high) = room.bounds()
+  (low, high) = room.outline.bounds()
   (width, height) = (F64(high.x - low.x), F64(high.y - low.y))
   column_width = max(width / F64(max_columns - 1), height / F64(max_rows - 1) / 2.0)
   var canvas = Canvas { left: F64(low.x), top: F64(high.y), column_width, rows: [] }

@@ -51,8 +51,8 @@ test "every map fits a terminal, and shows its post and its spot" (sample: Sampl
 data Grid { left: Int, top: Int, size: Int, parts: Int }
 
 fn Grid.new(room: Room) -> Grid {
-  xs = room.corners.map(corner => corner.x).sorted()
-  ys = room.corners.map(corner => corner.y).sorted()
+  xs = room.outline.corners.map(corner => corner.x).sorted()
+  ys = room.outline.corners.map(corner => corner.y).sorted()
   (left, top) = (xs[0], ys[ys.size - 1])
   (width, height) = (xs[xs.size - 1] - left, top - ys[0])
   (size, parts) = if width * 46 >= height * 71 { (width, 71) } else { (height, 46) }
@@ -112,7 +112,9 @@ test "by the model, each character of a map shows what's there" (sample: Sample)
           'o' => expect eyes.any(
             other => other != eye and grid.is_nearest(column, row, rough(other))
           )
-          '+' => expect room.corners.any(corner => grid.is_nearest(column, row, rough(corner)))
+          '+' => expect room.outline.corners.any(
+            corner => grid.is_nearest(column, row, rough(corner))
+          )
           '-' | '|' | '/' | '\\' =>
             expect room.walls().any(wall => grid.is_beside(column, row, wall))
 

@@ -2,18 +2,19 @@
 part proofs/tiling
 
 import ./meaning {
-  Place, are_opposite, bearing, blocks, crossing, is_at, is_floor, is_off_lines, outline_walls,
-  place_of, sees, side, winding,
+  Place, are_opposite, bearing, blocks, crossing, is_at, is_floor, is_off_lines, place_of, sees,
+  side, winding,
 }
 import ./mesh { Mesh }
 import ./plane { Point, Segment, orientation }
+import ./room { walls_in }
 
 // A room's walls, and triangles that have been checked against them.
 pub type Tiling { pub readonly walls: List<Segment>, pub readonly triangles: List<[Point; 3]> }
   claim tiles(@walls, @triangles)
 
 pub fn Tiling.new(mesh: Mesh) -> Tiling {
-  claim result.walls == outline_walls(mesh.room.corners)
+  claim result.walls == walls_in(mesh.room)
 
   walls = mesh.room.walls()
   triangles = List.filled_by(mesh.triangles.size, i => mesh.points(i))

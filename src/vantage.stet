@@ -13,7 +13,7 @@ type Outlook = [HalfPlane; 3]
 
 // Returns the room's corners, and points in each triangle where many outlooks overlap.
 pub fn vantage_points(mesh: Mesh) -> List<Point> {
-  var points = Set.of(mesh.room.corners), rng = random.new(0)
+  var points = Set.of(mesh.corners), rng = random.new(0)
   var outlooks = list_outlooks(mesh)
   for triangle in 0..outlooks.size {
     for _ in 0..tries_per_triangle {

@@ -1,4 +1,4 @@
-part of room
+part of outline
 
 spec fn backward(wall: Segment) -> Segment { Segment { from: wall.to, to: wall.from } }
 
@@ -7,9 +7,9 @@ proof fn backward_keeps_apart(a: Segment, b: Segment) {
   claim keep_apart(backward(a), backward(b))
 }
 
-proof fn turning_keeps_a_room(corners: [Point]) {
-  require is_room(corners)
-  claim is_room(turned_round(corners))
+proof fn turning_keeps_an_outline(corners: [Point]) {
+  require is_outline(corners)
+  claim is_outline(turned_round(corners))
 
   spec (turned, last) = (turned_round(corners), corners.size - 1)
   spec (walls, turned_walls) = (outline_walls(corners), outline_walls(turned))
