@@ -4,11 +4,11 @@ part view_audit, duty_audit, proofs/audit
 
 import ./cells { Cell, HalfPlane, Spot, all_hold, any_holds, holds, left_of, level, subtract }
 import ./meaning {
-  Place, are_opposite, bearing, blocks, crossing, is_floor, is_in_room, is_off_lines, place_of,
-  sees, side, winding,
+  Place, are_opposite, bearing, blocks, is_floor, is_in_room, is_off_lines, place_of, sees, side,
 }
 import ./mesh { triangle_has }
 import ./nearness { near, near_level, near_sides, point_size }
+import ./outline { is_on_floor }
 import ./plane { Point, Segment }
 import ./sight { View }
 import ./tiling {
@@ -173,21 +173,6 @@ fn can_stand_at(walls: [Segment], p: Point) -> Bool {
   claim result == is_in_room(walls, place_of(p))
 
   is_on_floor(walls, Spot { x: p.x, y: p.y, w: 1 }) or walls.any(wall => wall.has(p))
-}
-
-// Counts the walls that cross a ray going right from the spot: 1 for upward, and -1 for downward.
-fn is_on_floor(walls: [Segment], spot: Spot) -> Bool {
-  claim result == is_floor(walls, spot.place())
-
-  var turns = 0
-  for wall in walls {
-    facing = left_of(wall.from, wall.to).side_of(spot)
-    (starts_above, ends_above) = (spot.w * wall.from.y > spot.y, spot.w * wall.to.y > spot.y)
-    if ends_above and not starts_above and facing > 0 { turns += 1 }
-    if starts_above and not ends_above and facing < 0 { turns -= 1 }
-  }
-
-  turns != 0
 }
 
 // Whether no two of the views have a point in common.

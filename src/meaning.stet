@@ -65,6 +65,35 @@ pub spec fn is_outline(corners: [Point]) -> Bool {
   }
 }
 
+// Whether the place is inside this one outline. A place that's exactly on it may count or not.
+pub spec fn is_inside(corners: [Point], p: Place) -> Bool { is_floor(outline_walls(corners), p) }
+
+// Whether two outlines share no place at all.
+pub spec fn never_touch(a: [Point], b: [Point]) -> Bool {
+  every wall in outline_walls(a) {
+    every other in outline_walls(b) {
+      every p: Place { not (lies_on(wall, p) and lies_on(other, p)) }
+    }
+  }
+}
+
+pub spec fn stands_in(pillar: [Point], room: [Point]) -> Bool {
+  never_touch(pillar, room) and every corner in pillar { is_inside(room, place_of(corner)) }
+}
+
+pub spec fn stand_apart(a: [Point], b: [Point]) -> Bool {
+  never_touch(a, b)
+    and (every corner in a { not is_inside(b, place_of(corner)) })
+    and every corner in b { not is_inside(a, place_of(corner)) }
+}
+
+pub spec fn backward(wall: Segment) -> Segment { Segment { from: wall.to, to: wall.from } }
+
+// A pillar's sides run against its outline, so they undo the room's winding inside it.
+pub spec fn pillar_walls(corners: [Point]) -> [Segment] {
+  outline_walls(corners).reversed().map(wall => backward(wall))
+}
+
 // One may stand on the floor, or right against a wall.
 pub spec fn is_in_room(walls: [Segment], p: Place) -> Bool {
   is_floor(walls, p) or any wall in walls { lies_on(wall, p) }

@@ -13,13 +13,21 @@ pub fn sees(room: Room, eye: Point, target: Probe) -> Bool {
   is_open(room, eye, target, 1) or is_open(room, eye, target, -1)
 }
 
+fn sides(corners: [Point]) -> List<(Point, Point)> {
+  List.filled_by(corners.size, i => (corners[i], corners[(i + 1) % corners.size]))
+}
+
+// A pillar's sides are walls.
+fn all_sides(room: Room) -> List<(Point, Point)> {
+  sides(room.outline.corners) + room.pillars.flat_map(pillar => sides(pillar.corners))
+}
+
 fn is_open(room: Room, eye: Point, target: Probe, side: i128) -> Bool {
   (dx, dy) = (target.x - target.w * eye.x, target.y - target.w * eye.y)
   if dx == 0 and dy == 0 { return true }
 
   var walls_ahead = 0
-  for i, a in room.outline.corners {
-    b = room.outline.corners[(i + 1) % room.outline.corners.size]
+  for (a, b) in all_sides(room) {
     a_is_aside = side * (dx * (a.y - eye.y) - dy * (a.x - eye.x)) > 0
     b_is_aside = side * (dx * (b.y - eye.y) - dy * (b.x - eye.x)) > 0
     if a_is_aside == b_is_aside { continue }
@@ -38,7 +46,7 @@ fn is_open(room: Room, eye: Point, target: Probe, side: i128) -> Bool {
 }
 
 pub fn is_in_room(room: Room, target: Probe) -> Bool {
-  room.outline.corners.any(corner => {
+  all_sides(room).any(((corner, _)) => {
     (target.x != target.w * corner.x or target.y != target.w * corner.y)
       and sees(room, corner, target)
   })
@@ -46,7 +54,7 @@ pub fn is_in_room(room: Room, target: Probe) -> Bool {
 
 // The corners, the middle of each wall, and a grid over the room.
 pub fn probes(room: Room) -> List<Probe> {
-  var all = room.outline.corners.map(corner => probe_at(corner))
+  var all = room.corners().map(corner => probe_at(corner))
   for wall in room.walls() {
     all.push(Probe { x: wall.from.x + wall.to.x, y: wall.from.y + wall.to.y, w: 2 })
   }
@@ -85,6 +93,36 @@ pub fn is_simple(corners: [Point]) -> Bool {
       shared == if i - j == 1 or i - j == count - 1 { :one } else { :nothing }
     }
   }
+}
+
+// Whether each pillar is in the room and in no other pillar, and touches nothing.
+pub fn is_layout(outline: [Point], pillars: [List<Point>]) -> Bool {
+  every i in 0..pillars.size {
+    is_clear(pillars[i], outline)
+      and encloses(outline, probe_at(pillars[i][0]))
+      and every j in 0..pillars.size {
+        i == j
+          or (is_clear(pillars[i], pillars[j])
+            and not encloses(pillars[j], probe_at(pillars[i][0])))
+      }
+  }
+}
+
+fn is_clear(one: [Point], other: [Point]) -> Bool {
+  sides(one).all(((a, b)) => sides(other).all(((c, d)) => shared_points(a, b, c, d) == :nothing))
+}
+
+// Whether an odd number of sides are above the target. If it's on one, it may count or not.
+pub fn encloses(corners: [Point], target: Probe) -> Bool {
+  above = sides(corners).count(((a, b)) => {
+    (left, right) = if a.x < b.x { (a, b) } else { (b, a) }
+    (across, up) = (target.x - target.w * left.x, target.y - target.w * left.y)
+    across >= 0
+      and target.x < target.w * right.x
+      and up * (right.x - left.x) < across * (right.y - left.y)
+  })
+
+  above % 2 == 1
 }
 
 type Shared = nothing | one | many

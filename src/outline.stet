@@ -1,7 +1,11 @@
 // A closed line of walls.
 part proofs/outline
 
-import ./meaning { Place, is_outline, keep_apart, lies_on, outline_walls }
+import ./cells { Spot, left_of }
+import ./meaning {
+  Place, backward, is_floor, is_inside, is_outline, keep_apart, lies_on, never_touch, outline_walls,
+  pillar_walls, place_of,
+}
 import ./plane { Point, Segment, orientation }
 
 // It never touches itself. It runs counterclockwise, so its inside is on the left of every wall.
@@ -105,6 +109,46 @@ pub fn Outline.walls(self) -> List<Segment> {
   claim result == outline_walls(@corners)
 
   walls_of(@corners)
+}
+
+// Returns the walls clockwise, with the outside on their left.
+pub fn Outline.outward_walls(self) -> List<Segment> {
+  claim result == pillar_walls(@corners)
+
+  @walls().reversed().map(wall => Segment { from: wall.to, to: wall.from })
+}
+
+// Returns one of its walls and one of the other's that share a point, if any do.
+pub fn Outline.contact_with(self, other: Outline) -> (Segment, Segment)? {
+  claim (result is none) == never_touch(@corners, other.corners)
+
+  others = other.walls()
+  for wall in @walls() {
+    if others.first_where(each => wall.touches(each)) is some(touched) { return (wall, touched) }
+  }
+
+  none
+}
+
+pub fn Outline.encloses(self, p: Point) -> Bool {
+  claim result == is_inside(@corners, place_of(p))
+
+  is_on_floor(@walls(), Spot { x: p.x, y: p.y, w: 1 })
+}
+
+// Counts the walls that cross a ray going right from the spot: 1 for upward, and -1 for downward.
+pub fn is_on_floor(walls: [Segment], spot: Spot) -> Bool {
+  claim result == is_floor(walls, spot.place())
+
+  var turns = 0
+  for wall in walls {
+    facing = left_of(wall.from, wall.to).side_of(spot)
+    (starts_above, ends_above) = (spot.w * wall.from.y > spot.y, spot.w * wall.to.y > spot.y)
+    if ends_above and not starts_above and facing > 0 { turns += 1 }
+    if starts_above and not ends_above and facing < 0 { turns -= 1 }
+  }
+
+  turns != 0
 }
 
 // Returns the area inside it, in square centimeters.

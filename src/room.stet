@@ -1,26 +1,90 @@
 // A room, and how its outline is read.
-import ./meaning { outline_walls }
+import ./meaning { outline_walls, pillar_walls, stand_apart, stands_in }
 import ./outline { BadOutline, Outline }
 import ./plane { Coordinate, Point, Segment, max_coordinate }
 
-pub type Room { pub readonly outline: Outline }
+// The floor is what's inside the outline and outside all of the pillars.
+pub type Room { pub readonly outline: Outline, pub readonly pillars: List<Outline> }
+  claim is_layout(@outline, @pillars)
 
-pub fn Room.new(take outline: Outline) -> Room { Room { outline } }
+pub spec fn is_layout(outline: Outline, pillars: [Outline]) -> Bool {
+  every i in 0..pillars.size {
+    stands_in(pillars[i].corners, outline.corners)
+      and every j in 0..i { stand_apart(pillars[i].corners, pillars[j].corners) }
+  }
+}
 
-pub spec fn walls_in(room: Room) -> [Segment] { outline_walls(room.outline.corners) }
+// Why a pillar can't stand where it does. Another pillar is given by its position in the list.
+pub type Misfit =
+  | touches_wall(side: Segment, wall: Segment)
+  | outside_room
+  | around_room
+  | touches_pillar(other: Int)
+  | inside_pillar(other: Int)
+  | around_pillar(other: Int)
 
-// The floor is on the left of every wall.
+pub data BadPillar { pillar: Int, misfit: Misfit }
+
+pub fn Room.new(take outline: Outline, take pillars: List<Outline> = []) -> Room {
+  // Every layout is accepted, and nothing else is.
+  claim succeeds == is_layout(old outline, old pillars)
+  claim if succeeds {
+    result.outline == old outline and result.pillars == old pillars
+  }
+
+  for i, pillar in pillars {
+    if misfit_in(outline, pillar) is some(misfit) { fail BadPillar { pillar: i, misfit } }
+    for j in 0..i {
+      if misfit_beside(pillars, j, pillar) is some(misfit) { fail BadPillar { pillar: i, misfit } }
+    }
+  }
+
+  Room { outline, pillars }
+}
+
+fn misfit_in(outline: Outline, pillar: Outline) -> Misfit? {
+  claim (result is none) == stands_in(pillar.corners, outline.corners)
+
+  if pillar.contact_with(outline) is some((side, wall)) { return :touches_wall(side, wall) }
+  if pillar.corners.all(corner => outline.encloses(corner)) { return none }
+  if pillar.encloses(outline.corners[0]) { :around_room } else { :outside_room }
+}
+
+fn misfit_beside(pillars: [Outline], other: Int, pillar: Outline) -> Misfit? {
+  require 0 <= other < pillars.size
+  claim (result is none) == stand_apart(pillar.corners, pillars[other].corners)
+
+  if pillar.contact_with(pillars[other]) is not none { return :touches_pillar(other) }
+  if pillar.corners.any(corner => pillars[other].encloses(corner)) { return :inside_pillar(other) }
+  if pillars[other].corners.any(corner => pillar.encloses(corner)) { return :around_pillar(other) }
+  none
+}
+
+pub spec fn walls_in(room: Room) -> [Segment] {
+  outline_walls(room.outline.corners) + room.pillars.flat_map(each => pillar_walls(each.corners))
+}
+
+// Returns the outline's walls, and then each pillar's sides. The floor is on the left of them all.
 pub fn Room.walls(self) -> List<Segment> {
   claim result == walls_in(self)
 
-  @outline.walls()
+  @outline.walls() + @pillars.flat_map(pillar => pillar.outward_walls())
+}
+
+// Returns the same walls in the same order, with a list for each closed loop of them.
+pub fn Room.wall_loops(self) -> List<List<Segment>> {
+  [@outline.walls()] + @pillars.map(pillar => pillar.outward_walls())
 }
 
 // Returns the corner at which each wall starts.
 pub fn Room.corners(self) -> List<Point> { @walls().map(wall => wall.from) }
 
 // Returns the floor's area in square centimeters.
-pub fn Room.area(self) -> F64 { @outline.area() }
+pub fn Room.area(self) -> F64 {
+  var area = @outline.area()
+  for pillar in @pillars { area -= pillar.area() }
+  area
+}
 
 pub type BadLayout = not_a_corner(line: Int) | too_far(line: Int) | bad_room(BadOutline)
 
@@ -42,7 +106,8 @@ pub fn parse(text: Str) -> Room {
     if not content.is_blank() { corners.push(parse_corner(content, index + 1)) }
   }
 
-  Room(Outline(corners) catch e { fail BadLayout.bad_room(e) })
+  outline = Outline(corners) catch e { fail BadLayout.bad_room(e) }
+  Room { outline, pillars: [] }
 }
 
 fn parse_corner(content: Str, line: Int) -> Point {

@@ -1,5 +1,7 @@
+import random
+import ./model
 import ./plane { point }
-import ./samples { Sample }
+import ./samples { Layout, Sample, box_of, ell, hall, outline_of, random_pillar }
 
 fn refusal(text: Str) -> Text {
   _ = parse(text) catch e { return "{e}" }
@@ -60,3 +62,49 @@ test "a room that's written out is read back the same" (sample: Sample, has_comm
 }
 
 test "no text crashes the reader" (text: Text) { expect not refusal(text).is_empty() }
+
+fn misfit(outline: Outline, pillars: [Outline]) -> Misfit? {
+  _ = Room(outline, pillars) catch e { return e.misfit }
+  none
+}
+
+test "a pillar isn't floor, and its sides are walls" {
+  room = hall([box_of(280, 180, 320, 220)])
+  expect room.area() == 238_400.0
+  expect room.corners()[4..] == [point(280, 180), point(280, 220), point(320, 220), point(320, 180)]
+  expect room.wall_loops().flat_map(walls => walls) == room.walls()
+}
+
+test "a pillar has to be inside the room, and clear of its walls" {
+  outline = ell().outline
+  expect misfit(outline, [box_of(1, 1, 599, 199)]) is none
+  expect misfit(outline, [box_of(300, 300, 340, 340)]) == :outside_room
+  expect misfit(outline, [box_of(-1, -1, 601, 501)]) == :around_room
+  expect misfit(outline, [box_of(100, 100, 200, 200)]) is some(:touches_wall(_, _))
+
+  // All of this one's corners are on the floor.
+  across = outline_of([(100, 100), (500, 100), (100, 400)])
+  expect misfit(outline, [across]) is some(:touches_wall(_, _))
+}
+
+test "a pillar may stand in another's hollow, but not in it, around it or against it" {
+  outline = hall([]).outline
+  u = outline_of([(1, 1), (60, 1), (60, 60), (40, 60), (40, 20), (20, 20), (20, 60), (1, 60)])
+  expect misfit(outline, [u, box_of(21, 21, 39, 59)]) is none
+  expect misfit(outline, [box_of(21, 21, 39, 59), u]) is none
+  expect misfit(outline, [u, box_of(5, 5, 10, 10)]) == :inside_pillar(0)
+  expect misfit(outline, [box_of(5, 5, 10, 10), u]) == :around_pillar(0)
+  expect misfit(outline, [u, box_of(60, 60, 70, 70)]) == :touches_pillar(0)
+}
+
+test "one more pillar, first or last, is judged as the model judges it" (layout: Layout) {
+  room = layout.room()
+  var rng = random.new(Int(layout.sample.seed) + 1)
+  for _ in 0..100 {
+    pillar = Outline(random_pillar(edit rng, room.outline)) catch _ { continue }
+    for pillars in [room.pillars + [pillar], [pillar] + room.pillars] {
+      is_kept = model.is_layout(room.outline.corners, pillars.map(each => each.corners))
+      expect (misfit(room.outline, pillars) is none) == is_kept
+    }
+  }
+}

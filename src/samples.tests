@@ -8,7 +8,18 @@ pub fn outline_of(corners: [(Int, Int)]) -> Outline {
   Outline(corners.map(((x, y)) => point(x, y))) catch e { panic("{e.message("a sample")}") }
 }
 
-pub fn room_of(corners: [(Int, Int)]) -> Room { Room(outline_of(corners)) }
+pub fn room_of(corners: [(Int, Int)], pillars: [Outline] = []) -> Room {
+  Room(outline_of(corners), pillars) catch e { panic("pillar {e.pillar} doesn't fit") }
+}
+
+pub fn box_of(x: Int, y: Int, to_x: Int, to_y: Int) -> Outline {
+  outline_of([(x, y), (to_x, y), (to_x, to_y), (x, to_y)])
+}
+
+// A plain hall, 6 m by 4 m.
+pub fn hall(pillars: [Outline]) -> Room {
+  room_of([(0, 0), (600, 0), (600, 400), (0, 400)], pillars)
+}
 
 pub fn ell() -> Room {
   room_of([(0, 0), (600, 0), (600, 200), (200, 200), (200, 500), (0, 500)])
@@ -54,7 +65,7 @@ pub type CornerCount = Int where 3 <= it <= 24
 // A recipe for a random room.
 pub data Sample { shape: Shape, corners: CornerCount, seed: u32 }
 
-pub fn Sample.room(self) -> Room { Room(@outline()) }
+pub fn Sample.room(self) -> Room { room_of(@outline().corners.map(p => (p.x, p.y))) }
 
 pub fn Sample.outline(self) -> Outline {
   var rng = random.new(@seed)
@@ -99,4 +110,44 @@ fn tiled_room(edit rng: random.Rng, tile_count: Int) -> Outline {
   }
 
   gallery
+}
+
+pub type PillarCount = Int where 0 <= it <= 5
+
+// A recipe for a random room with up to this many pillars.
+pub data Layout { sample: Sample, pillars: PillarCount }
+
+pub fn Layout.room(self) -> Room {
+  var room = @sample.room(), rng = random.new(@sample.seed)
+  if @pillars == 0 { return room }
+
+  // A tiny grid needs more points to have space for pillars, and many of those still line up.
+  if @sample.shape is :cramped {
+    room = room_of(room.outline.corners.map(p => (p.x * 3, p.y * 3)))
+  }
+
+  for _ in 0..@pillars * 100 {
+    if room.pillars.size == @pillars { break }
+    pillar = Outline(random_pillar(edit rng, room.outline)) catch _ { continue }
+    room = Room(room.outline, room.pillars + [pillar]) catch _ { continue }
+  }
+
+  room
+}
+
+// Returns the corners of a box or of an odd shape, of any size, somewhere about the room.
+pub fn random_pillar(edit rng: random.Rng, room: Outline) -> List<Point> {
+  (low, high) = room.bounds()
+  shrink = rng.choice([1, 2, 4, 8, 100]) else panic("there are sizes")
+  (width, depth) = ((high.x - low.x).ceil_div(shrink), (high.y - low.y).ceil_div(shrink))
+  x = low.x + rng.below(high.x - low.x - width + 1)
+  y = low.y + rng.below(high.y - low.y - depth + 1)
+  var corners = List<Point>()
+  for _ in 0..3 + rng.below(5) {
+    corners.push(point(x + rng.below(width + 1), y + rng.below(depth + 1)))
+  }
+
+  if rng.below(4) > 0 { return corners }
+  (a, b) = (corners[0], corners[1])
+  [a, point(b.x, a.y), b, point(a.x, b.y)]
 }

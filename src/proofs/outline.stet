@@ -1,7 +1,5 @@
 part of outline
 
-spec fn backward(wall: Segment) -> Segment { Segment { from: wall.to, to: wall.from } }
-
 proof fn backward_keeps_apart(a: Segment, b: Segment) {
   require keep_apart(a, b)
   claim keep_apart(backward(a), backward(b))
