@@ -76,8 +76,12 @@ fn first_posts_panel(plan: Plan, frame: Frame) -> Panel {
   rarest = mesh.rarest_color()
   var dots = List<Html>()
   for i, corner in mesh.corners {
-    color = mesh.colors[i]
-    dots.push(frame.dot(corner, if color == rarest { 7.0 } else { 3.5 }, paint(color)))
+    // A corner with several colors gets each as a smaller dot on top of the last.
+    var radius = if mesh.colors[i].has(rarest) { 7.0 } else { 3.5 }
+    for color in mesh.colors[i].sorted_by(each => each != rarest) {
+      dots.push(frame.dot(corner, radius, paint(color)))
+      radius /= 2.0
+    }
   }
 
   Panel {

@@ -1,5 +1,6 @@
 // Cuts a room into triangles, and three-colors its corners.
 import ./plane { Point, orientation }
+import ./ring { ring_around }
 import ./room { Room }
 
 // Side `i` runs from corner `i` to the next one, counterclockwise.
@@ -12,16 +13,23 @@ pub type Color = red | green | blue
 
 pub type Mesh {
   pub readonly room: Room,
-  pub readonly corners: List<Point>,  // all of the room's
+  pub readonly corners: List<Point>,  // the outline's, and then the pillars'
   pub readonly triangles: List<Triangle>,
-  pub readonly colors: List<Color>,  // one for each of the room's corners
+  pub readonly colors: List<List<Color>>,  // each corner's, which is one unless a cut ends there
 }
 
 pub fn Mesh.new(take room: Room) -> Mesh {
-  corners = room.corners()
-  ears = clip_ears(corners)
-  colors = color_corners(ears, corners.size)
-  Mesh { room, corners, triangles: link_neighbors(ears), colors }
+  (corners, ring) = (room.corners(), ring_around(room))
+  positions = Map.of_pairs(List.filled_by(corners.size, i => (corners[i], i)))
+  in_room = ring.map(corner => positions.get(corner) else panic("the ring only has corners"))
+  ears = clip_ears(ring)
+
+  var colors = List.filled(corners.size, List<Color>())
+  for at, color in color_corners(ears, ring.size) { _ = colors[in_room[at]].push_unique(color) }
+
+  // By the room's corners, the triangles on the two sides of a cut are neighbors like any others.
+  triangles = link_neighbors(ears.map(ear => [in_room[ear[0]], in_room[ear[1]], in_room[ear[2]]]))
+  Mesh { room, corners, triangles, colors }
 }
 
 pub fn Mesh.points(self, triangle: Int) -> [Point; 3] {
@@ -32,7 +40,7 @@ pub fn Mesh.points(self, triangle: Int) -> [Point; 3] {
 pub fn Mesh.corners_colored(self, color: Color) -> List<Point> {
   var corners = List<Point>()
   for i, corner in @corners {
-    if @colors[i] == color { corners.push(corner) }
+    if @colors[i].has(color) { corners.push(corner) }
   }
 
   corners
@@ -40,7 +48,7 @@ pub fn Mesh.corners_colored(self, color: Color) -> List<Point> {
 
 // Every triangle has a corner of each color, so the corners of any one color see the whole floor.
 pub fn Mesh.rarest_color(self) -> Color {
-  Color.all.min_by(color => @colors.count(each => each == color)) else panic("there are colors")
+  Color.all.min_by(color => @colors.count(each => each.has(color))) else panic("there are colors")
 }
 
 // An ear is a corner and its two neighbors, where the cut between those stays inside the room.
@@ -73,7 +81,11 @@ fn squared_cut(corners: [Point], ring: [Int], at: Int) -> Int? {
   ear = around(ring, at)
   (a, b, c) = (corners[ear[0]], corners[ear[1]], corners[ear[2]])
   if orientation(a, b, c) <= 0 { return none }
-  if ring.any(other => triangle_has([a, b, c], corners[other]) and not ear.has(other)) {
+
+  // This compares points and not positions, since the end of a cut is in the ring twice.
+  if ring.any(
+    other => triangle_has([a, b, c], corners[other]) and not [a, b, c].has(corners[other])
+  ) {
     return none
   }
 
