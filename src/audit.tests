@@ -3,7 +3,7 @@ import ./mesh { Color, Mesh }
 import ./model
 import ./plane { point }
 import ./room { Room }
-import ./samples { Sample, ell, pinwheel, room_of }
+import ./samples { Layout, box_of, ell, hall, pinwheel, room_of }
 
 fn passes(room: Room, eyes: [Point]) -> Bool {
   mesh = Mesh(room)
@@ -53,6 +53,13 @@ test "a view that goes through a wall is refused" {
   ])
 }
 
+test "a view that goes through a pillar, or is from inside one, is refused" {
+  floor = Tiling(Mesh(hall([box_of(280, 180, 281, 181), box_of(400, 100, 500, 200)])))
+  eye = each(point(0, 0), point(400, 150), point(450, 150))
+  blind = sight.view_from(Mesh(hall([box_of(280, 180, 281, 181)])), eye) else panic("it's inside")
+  expect not is_true_view(floor, blind)
+}
+
 test "a view that looks outward from its own wall is refused" {
   mesh = Mesh(ell())
   var view = sight.view_from(mesh, point(300, 200)) else panic("a wall is inside")
@@ -83,8 +90,8 @@ test "a view that lacks a sliver is refused, however thin" {
   expect not is_true_view(Tiling(mesh), view)
 }
 
-test "each view passes, and none with a part left out or cut short" (sample: Sample, choice: u16) {
-  mesh = Mesh(sample.room())
+test "each view passes, and none with a part left out or cut short" (layout: Layout, choice: u16) {
+  mesh = Mesh(layout.room())
   (floor, targets) = (Tiling(mesh), model.probes(mesh.room))
   target = targets[Int(choice) % targets.size]
   for eye in mesh.corners + [point(Int(target.x / target.w), Int(target.y / target.w))] {
@@ -103,8 +110,8 @@ test "each view passes, and none with a part left out or cut short" (sample: Sam
   }
 }
 
-test "the corners of each color pass, and fail without a post that has a duty" (sample: Sample) {
-  mesh = Mesh(sample.room())
+test "the corners of each color pass, and fail without a post that has a duty" (layout: Layout) {
+  mesh = Mesh(layout.room())
   for color in Color.all {
     posts = mesh.corners_colored(color)
     expect passes(mesh.room, posts)
@@ -134,15 +141,15 @@ test "a duty can't reach outside the room, or take in a sliver that another post
   expect not are_duties(mesh, crowd.views.values(), duties)
 }
 
-test "the duties pass, and fail with a piece left out or given to another" (sample: Sample) {
-  mesh = Mesh(sample.room())
+test "the duties pass, and fail with a piece left out or given to another" (layout: Layout) {
+  mesh = Mesh(layout.room())
   for color in Color.all {
     crowd = Crowd(mesh, mesh.corners_colored(color))
     (views, duties) = (crowd.views.values(), duties_in(mesh, crowd))
     expect are_duties(mesh, views, duties)
     for post, duty in duties {
       if duty.is_empty() { continue }
-      piece = Int(sample.seed) % duty.size
+      piece = Int(layout.sample.seed) % duty.size
       var lacking = copy duties
       _ = lacking[post].remove(piece)
       expect not are_duties(mesh, views, lacking)
@@ -169,8 +176,8 @@ test "one may stand on the floor or on any wall, and nowhere else" {
   expect not can_stand_at(walls, each(point(201, 201), point(601, 0), point(0, -1), point(-1, 200)))
 }
 
-test "one may stand at just the whole points that the model has in the room" (sample: Sample) {
-  room = sample.room()
+test "one may stand at just the whole points that the model has in the room" (layout: Layout) {
+  room = layout.room()
   for near in model.probes(room) {
     p = point(Int(near.x / near.w), Int(near.y / near.w))
     expect can_stand_at(room.walls(), p) == model.is_in_room(room, model.probe_at(p))

@@ -9,6 +9,7 @@ import ./audit
 import ./cells { Rough, left_of, total_area }
 import ./mesh { Mesh }
 import ./plane { Point, Segment, orientation }
+import ./room { Room }
 import ./sight { View }
 
 // A choice of markers whose views don't meet. Views that meet are rivals, and each is its own
@@ -25,7 +26,7 @@ pub type Packing {
 
 // Starts by taking every view that fits, the smallest first.
 pub fn Packing.new(mesh: Mesh) -> Packing {
-  eyes = Set.of(nooks(mesh.room.walls())).keys()
+  eyes = Set.of(nooks(mesh.room)).keys()
   views = sight.shortlist(mesh, eyes, prefer: :narrowest).sorted_by(view => total_area(view.fan))
   var by_corner = List.filled(mesh.corners.size, BitSet())
   var by_triangle = List.filled(mesh.triangles.size, BitSet())
@@ -99,10 +100,10 @@ fn Packing.swap_in(edit self, i: Int) {
 }
 
 // Returns points that tend to see little: the corners that point outward, and points along walls.
-fn nooks(walls: [Segment]) -> List<Point> {
+fn nooks(room: Room) -> List<Point> {
   var points = List<Point>()
-  for i, wall in walls {
-    if orientation(wall.from, wall.to, walls[(i + 1) % walls.size].to) > 0 { points.push(wall.to) }
+  for (wall, next) in room.bends() {
+    if orientation(wall.from, wall.to, next.to) > 0 { points.push(wall.to) }
     for sixteenths in [1, 4, 8, 12, 15] { points.push(point_along(wall, sixteenths)) }
   }
 

@@ -1,6 +1,6 @@
 import ./model { probes }
 import ./plane { point }
-import ./samples { Sample, comb, ell, room_of }
+import ./samples { Layout, comb, ell, room_of }
 
 fn find_markers(mesh: Mesh) -> List<View> {
   var packing = Packing(mesh)
@@ -31,8 +31,8 @@ test "views that touch in a single point aren't both markers" {
   expect find_markers(Mesh(room)).size == 1
 }
 
-test "by the model, no point of the room sees two markers" (sample: Sample) {
-  room = sample.room()
+test "by the model, no point of the room sees two markers" (layout: Layout) {
+  room = layout.room()
   markers = find_markers(Mesh(room)).map(view => view.eye)
   expect markers.size >= 1
   expect markers.all(marker => model.is_in_room(room, model.probe_at(marker)))

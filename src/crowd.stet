@@ -6,7 +6,7 @@ import ./sight { View }
 
 pub type Crowd {
   pub readonly views: Map<Point, View>,
-  watchers: List<Map<Point, [HalfPlane; 2]>>,  // for each triangle, each watcher's wedge
+  watchers: List<Map<Point, List<[HalfPlane; 2]>>>,  // for each triangle, each watcher's wedges
 }
 
 // A piece of floor inside one triangle.
@@ -25,7 +25,10 @@ pub fn Crowd.new(mesh: Mesh, eyes: [Point]) -> Crowd {
 pub fn Crowd.add(edit self, take view: View) {
   eye = view.eye
   if @views.has(eye) { return }
-  for glimpse in view.glimpses { @watchers[glimpse.triangle][eye] = glimpse.wedge }
+  for glimpse in view.glimpses {
+    @watchers[glimpse.triangle].get_or_insert(eye, []).push(glimpse.wedge)
+  }
+
   @views[eye] = view
 }
 
@@ -39,11 +42,13 @@ pub fn Crowd.view(self, eye: Point) -> read View {
 }
 
 // Returns the people who each see all of the patches, of which there has to be at least one.
+// There's a shadow between any two of a person's wedges, so a patch has to be within just one.
 pub fn Crowd.all_who_see(self, patches: [Patch]) -> List<Point> {
   var eyes = @watchers[patches[0].triangle].keys()
   for patch in patches {
     eyes.retain(
-      eye => @watchers[patch.triangle].get(eye) is some(wedge) and patch.cell.is_within(wedge)
+      eye => @watchers[patch.triangle].get(eye) is some(wedges)
+        and wedges.any(wedge => patch.cell.is_within(wedge))
     )
   }
 
@@ -55,8 +60,9 @@ pub fn Crowd.duty(self, mesh: Mesh, eye: Point) -> List<Patch> {
   var duty = List<Patch>()
   for glimpse in @view(eye).glimpses {
     var unseen: List<Cell> = [glimpse.floor(mesh)]
-    for watcher, wedge in @watchers[glimpse.triangle] {
-      if watcher != eye { unseen = subtract(unseen, wedge) }
+    for watcher, wedges in @watchers[glimpse.triangle] {
+      if watcher == eye { continue }
+      for wedge in wedges { unseen = subtract(unseen, wedge) }
       if unseen.is_empty() { break }
     }
 

@@ -1,6 +1,6 @@
 import ./model { probes }
 import ./plane { point }
-import ./samples { Sample, comb, ell }
+import ./samples { Layout, comb, ell }
 
 test "each end of an L has the far part of its own arm as its duty" {
   mesh = Mesh(ell())
@@ -16,8 +16,24 @@ test "dropping spares from every corner of a comb leaves one post for each tooth
   expect crowd.views.size == 4
 }
 
-test "after dropping spares, all is seen, and a duty is what just that post sees" (sample: Sample) {
-  mesh = Mesh(sample.room())
+test "all who see a post's duty could each stand in for it, and nobody else could" (
+  layout: Layout,
+) {
+  mesh = Mesh(layout.room())
+  everyone = Crowd(mesh, mesh.corners)
+  var posts = copy everyone
+  posts.drop_spares(mesh)
+  post = posts.views.keys()[0]
+  stand_ins = everyone.all_who_see(posts.duty(mesh, post))
+  for eye in mesh.corners.filter(corner => corner != post) {
+    var joined = copy posts
+    joined.add(everyone.view(eye))
+    expect stand_ins.has(eye) == joined.duty(mesh, post).is_empty()
+  }
+}
+
+test "after dropping spares, all is seen, and a duty is what just that post sees" (layout: Layout) {
+  mesh = Mesh(layout.room())
   var crowd = Crowd(mesh, mesh.corners)
   crowd.drop_spares(mesh)
 

@@ -1,6 +1,6 @@
 import ./audit
 import ./plane { point }
-import ./samples { Sample, ell, room_of }
+import ./samples { Layout, ell, room_of }
 import ./tiling { Tiling }
 
 fn exchange_posts(mesh: Mesh, edit posts: Crowd) {
@@ -37,8 +37,8 @@ test "a post leaves the corners if that saves someone" {
   expect posts.views.size == 1
 }
 
-test "exchanges keep the floor seen, add no post and leave none spare" (sample: Sample) {
-  mesh = Mesh(sample.room())
+test "exchanges keep the floor seen, add no post and leave none spare" (layout: Layout) {
+  mesh = Mesh(layout.room())
   var posts = Crowd(mesh, mesh.corners)
   posts.drop_spares(mesh)
   before = posts.views.size

@@ -1,11 +1,11 @@
 import ./model { Probe, probe_at, probes }
-import ./samples { Sample, room_of }
+import ./samples { Layout, box_of, hall, room_of }
 
-test "by the model, posts are in the room, see all of it, and are each needed" (sample: Sample) {
-  room = sample.room()
+test "by the model, posts are in the room, see all of it, and are each needed" (layout: Layout) {
+  room = layout.room()
   plan = Plan(room)
   eyes = plan.posts.map(post => post.view.eye)
-  expect eyes.size <= room.corners().size / 3
+  expect eyes.size <= (room.corners().size + 2 * room.pillars.size) / 3
   expect eyes.all(eye => model.is_in_room(room, probe_at(eye)))
   for target in probes(room) {
     expect eyes.any(eye => model.sees(room, eye, target)) == model.is_in_room(room, target)
@@ -18,8 +18,8 @@ test "by the model, posts are in the room, see all of it, and are each needed" (
   }
 }
 
-test "a plan starts from a third of the corners, and no step adds a post" (sample: Sample) {
-  plan = Plan(sample.room())
+test "a plan starts from a third of the corners, and no step adds a post" (layout: Layout) {
+  plan = Plan(layout.room())
   expect plan.first_posts == plan.mesh.corners_colored(plan.mesh.rarest_color())
   expect plan.posts.size <= plan.count_after_drops <= plan.first_posts.size
 
@@ -28,21 +28,42 @@ test "a plan starts from a third of the corners, and no step adds a post" (sampl
   expect (plan.count_after_drops < plan.first_posts.size) == has_spare
 }
 
+test "by the model, no post, spot or marker is inside a pillar" (layout: Layout) {
+  room = layout.room()
+  plan = Plan(room)
+  for pillar in room.pillars {
+    for eye in plan.posts.map(post => post.view.eye) + plan.markers.map(marker => marker.eye) {
+      is_against = pillar.walls().any(side => side.has(eye))
+      expect is_against or not model.encloses(pillar.corners, probe_at(eye))
+    }
+
+    for post in plan.posts {
+      Spot { x, y, w } = post.lone_spot
+      expect not model.encloses(pillar.corners, Probe { x, y, w })
+    }
+  }
+}
+
+test "even the smallest pillar takes a second post" {
+  plan = Plan(hall([box_of(300, 200, 301, 201)]))
+  expect plan.posts.size == 2
+}
+
 test "markers are swapped if the first choice falls short of the count" {
   plan = Plan(room_of([(0, 0), (70, 0), (28, 14), (35, 35), (49, 21), (63, 70)]))
   expect Packing(plan.mesh).count() == 1
   expect plan.markers.size == 2 and plan.is_minimum()
 }
 
-test "posts and markers are listed from left to right" (sample: Sample) {
-  plan = Plan(sample.room())
+test "posts and markers are listed from left to right" (layout: Layout) {
+  plan = Plan(layout.room())
   expect plan.posts.map(post => post.view.eye.x).is_sorted()
   expect plan.markers.map(marker => marker.eye.x).is_sorted()
 }
 
 // The claims are about a cell's edges, but it's drawn and measured by its vertices.
-test "the vertices of each cell in a plan go once round exactly that cell" (sample: Sample) {
-  plan = Plan(sample.room())
+test "the vertices of each cell in a plan go once round exactly that cell" (layout: Layout) {
+  plan = Plan(layout.room())
   cells = plan.posts.flat_map(post => post.view.fan + post.duty)
     + plan.markers.flat_map(marker => marker.fan)
   for cell in cells {
@@ -57,8 +78,8 @@ test "the vertices of each cell in a plan go once round exactly that cell" (samp
   }
 }
 
-test "no floor counts twice toward the area of a view or a duty" (sample: Sample) {
-  for post in Plan(sample.room()).posts {
+test "no floor counts twice toward the area of a view or a duty" (layout: Layout) {
+  for post in Plan(layout.room()).posts {
     for pieces in [post.view.fan, post.duty] {
       for i, piece in pieces { expect pieces[..i].all(other => piece.is_clear_of(other)) }
     }

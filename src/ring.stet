@@ -10,7 +10,7 @@ pub fn ring_around(room: Room) -> List<Point> {
   var ring = copy room.outline.corners, barriers = room.walls()
 
   // Working from the right, each pillar's rightmost corner has a clear way to a corner of the ring.
-  pillars = room.wall_loops()[1..].map(sides => from_rightmost(sides.map(side => side.from)))
+  pillars = room.pillars.map(pillar => from_rightmost(pillar.corners.reversed()))
   for pillar in pillars.sorted_by(corners => (-corners[0].x, -corners[0].y)) {
     at = nearest_in_reach(ring, barriers, pillar[0])
     barriers.push(Segment { from: ring[at], to: pillar[0] })

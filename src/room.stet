@@ -71,9 +71,11 @@ pub fn Room.walls(self) -> List<Segment> {
   @outline.walls() + @pillars.flat_map(pillar => pillar.outward_walls())
 }
 
-// Returns the same walls in the same order, with a list for each closed loop of them.
-pub fn Room.wall_loops(self) -> List<List<Segment>> {
-  [@outline.walls()] + @pillars.map(pillar => pillar.outward_walls())
+// Returns each wall with the one that starts where it ends.
+pub fn Room.bends(self) -> List<(Segment, Segment)> {
+  walls = @walls()
+  by_start = Map.of(walls, wall => (wall.from, wall))
+  walls.map(wall => (wall, by_start.get(wall.to) else panic("every outline is closed")))
 }
 
 // Returns the corner at which each wall starts.

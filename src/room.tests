@@ -72,7 +72,8 @@ test "a pillar isn't floor, and its sides are walls" {
   room = hall([box_of(280, 180, 320, 220)])
   expect room.area() == 238_400.0
   expect room.corners()[4..] == [point(280, 180), point(280, 220), point(320, 220), point(320, 180)]
-  expect room.wall_loops().flat_map(walls => walls) == room.walls()
+  expect room.bends().map(((_, next)) => room.walls().find(next) else -1)
+    == [1, 2, 3, 0, 5, 6, 7, 4]
 }
 
 test "a pillar has to be inside the room, and clear of its walls" {

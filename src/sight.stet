@@ -10,7 +10,7 @@ pub data Glimpse { triangle: Int, wedge: [HalfPlane; 2] }
 // A view lists the same floor in two ways: by the room's triangles, and as a fan around the eye.
 pub data View {
   eye: Point,
-  glimpses: List<Glimpse>,  // at most one for each triangle
+  glimpses: List<Glimpse>,  // a triangle has several if pillars hide strips of it
   fan: List<Cell>,          // triangles that reach from the eye to a wall
   walls: List<Int>,         // for each of those, the wall that it reaches
   corners: List<Int>,       // the room's corners that are in sight
@@ -23,8 +23,9 @@ pub spec fn View.has(self, p: Place) -> Bool {
 // The lines of sight between two corners, as they leave a triangle by one of its sides.
 data Beam { triangle: Int, side: Int, right: Point, left: Point }
 
-// Follows beams from triangle to triangle until they reach walls. The room has no pillars, so
-// there's only one way into each triangle. Returns none if the eye is outside the room.
+// Follows beams from triangle to triangle until they reach walls. Beams that pass on either side of
+// a pillar may reach the same triangle, but its shadow keeps them apart. Returns none if the eye is
+// outside the room or inside a pillar.
 pub fn view_from(mesh: Mesh, eye: Point) -> View? {
   var view = View { eye, glimpses: [], fan: [], walls: [], corners: [] }, beams = List<Beam>()
   for triangle in 0..mesh.triangles.size {

@@ -1,7 +1,7 @@
 import ./cells { total_area }
 import ./model { probe_at, probes }
 import ./plane { point }
-import ./samples { Sample, ell, room_of }
+import ./samples { Layout, box_of, ell, hall, room_of }
 
 test "the inner corner of an L sees all of it, and the end of an arm doesn't" {
   mesh = Mesh(ell())
@@ -18,8 +18,22 @@ test "sight doesn't squeeze between corners on opposite sides" {
   expect not view.corners.map(i => zigzag.corners()[i]).has(point(9, 2))
 }
 
-test "a view has exactly the points that the model sees" (sample: Sample, choice: u16) {
-  mesh = Mesh(sample.room())
+test "a pillar casts a shadow, and there's no view from inside it" {
+  mesh = Mesh(hall([box_of(200, 100, 400, 300)]))
+  expect view_from(mesh, point(200, 200)).map(view => total_area(view.fan)) == 80_000.0
+  expect view_from(mesh, point(0, 200)).map(view => total_area(view.fan)) == 100_000.0
+  expect view_from(mesh, point(201, 200)) is none
+}
+
+test "sight doesn't squeeze between pillars either" {
+  mesh = Mesh(hall([box_of(100, 200, 200, 300), box_of(300, 100, 400, 200)]))
+  view = view_from(mesh, point(0, 200)) else panic("a wall is inside")
+  expect model.touches(view.fan, probe_at(point(300, 200)))
+  expect not model.touches(view.fan, probe_at(point(500, 200)))
+}
+
+test "a view has exactly the points that the model sees" (layout: Layout, choice: u16) {
+  mesh = Mesh(layout.room())
   targets = probes(mesh.room)
   near = targets[Int(choice) % targets.size]
   eye = point(Int(near.x / near.w), Int(near.y / near.w))
@@ -39,7 +53,13 @@ test "a view has exactly the points that the model sees" (sample: Sample, choice
     expect view.corners.has(i) == model.sees(mesh.room, eye, probe_at(corner))
   }
 
-  expect Set.of(view.glimpses.map(glimpse => glimpse.triangle)).size == view.glimpses.size
+  // Only a pillar can split the view of a triangle, and the pieces then have a gap between them.
+  for i, glimpse in view.glimpses {
+    for j in 0..i {
+      if view.glimpses[j].triangle != glimpse.triangle { continue }
+      expect not mesh.room.pillars.is_empty() and patches[i].is_apart_from(patches[j])
+    }
+  }
 }
 
 test "a shortlist keeps every small view, and the sweeping ones that are preferred" {

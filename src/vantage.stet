@@ -34,10 +34,9 @@ pub fn vantage_points(mesh: Mesh) -> List<Point> {
 fn list_outlooks(mesh: Mesh) -> List<List<Outlook>> {
   floors = List.filled_by(mesh.triangles.size, i => cells.triangle(mesh.points(i)))
   var outlooks = List.filled(floors.size, List<Outlook>())
-  walls = mesh.room.walls()
-  for i, wall in walls {
+  for (wall, next) in mesh.room.bends() {
     view = sight.view_from(mesh, wall.to) else panic("a corner is in the room")
-    for facing in [wall, walls[(i + 1) % walls.size]] {
+    for facing in [wall, next] {
       for glimpse in view.glimpses {
         outlook = [left_of(facing.from, facing.to), glimpse.wedge[0], glimpse.wedge[1]]
         if not floors[glimpse.triangle].is_within(outlook) {
