@@ -1,4 +1,5 @@
 // Cuts a room into triangles, and three-colors its corners.
+import ./outline { Outline }
 import ./plane { Point, orientation }
 import ./ring { ring_around }
 import ./room { Room }
@@ -49,6 +50,12 @@ pub fn Mesh.corners_colored(self, color: Color) -> List<Point> {
 // Every triangle has a corner of each color, so the corners of any one color see the whole floor.
 pub fn Mesh.rarest_color(self) -> Color {
   Color.all.min_by(color => @colors.count(each => each.has(color))) else panic("there are colors")
+}
+
+// Cuts up what's inside one outline, such as a pillar.
+pub fn triangles_inside(outline: Outline) -> List<[Point; 3]> {
+  corners = outline.corners
+  clip_ears(corners).map(ear => [corners[ear[0]], corners[ear[1]], corners[ear[2]]])
 }
 
 // An ear is a corner and its two neighbors, where the cut between those stays inside the room.

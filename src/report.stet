@@ -11,7 +11,7 @@ pub fn report(plan: Plan, has_maps: Bool) -> Text {
     Dropping spare posts left {plan.count_after_drops}, and exchanging posts left {plan.posts.size}.
 
     """
-  if has_maps { text.add("\n{legend}\n") }
+  if has_maps { text.add("\n{legend(plan.mesh.room)}\n") }
   for i, post in plan.posts {
     text.add("""
 

@@ -1,6 +1,6 @@
 import ./model { Probe }
 import ./plane { Point }
-import ./samples { Sample, room_of }
+import ./samples { Layout, box_of, hall, outline_of, room_of }
 
 test "a map shows the view, the unseen floor, the spot and the other post" {
   room = room_of([
@@ -27,6 +27,29 @@ test "a map shows the view, the unseen floor, the spot and the other post" {
   ]
 }
 
+test "a map fills a pillar, and marks one that's too thin or too small to fill" {
+  room = room_of(
+    [(0, 0), (1420, 0), (1420, 320), (0, 320)],
+    [box_of(200, 80, 400, 240), box_of(600, 158, 1000, 162), box_of(1200, 200, 1201, 201)],
+  )
+  expect sketch(Plan(room), 0).lines() == [
+    "  +----------------------------------------------------------------------+",
+    "  |..........                                                            |",
+    "  |#########+---------o                                                  |",
+    "  |#########|%%%%%%%%%|                                       %..........|",
+    "  |##X######|%%%%%%%%%|         +---------%---------+....................|",
+    "  |#########|%%%%%%%%%|    ..............................................|",
+    "  |#########+---------+..................................................o",
+    "  |......................................................................|",
+    "  +---------@------------------------------------------------------------+",
+  ]
+}
+
+test "the legend explains % just if there are pillars" {
+  expect legend(hall([box_of(1, 1, 2, 2)])).contains("\n% is a pillar")
+  expect not legend(hall([])).contains("%")
+}
+
 test "a spot that's right beside its post still shows" {
   plan = Plan(room_of([(500, 600), (600, 700), (0, 0), (1500, 0), (250, 150), (1200, 1500)]))
   expect "{plan.posts[1].view.eye} {plan.posts[1].lone_spot}" == "(600, 700) (600, 719)"
@@ -38,8 +61,8 @@ test "a room that's far longer than it's wide is one line or one column" {
   expect sketch(Plan(room_of([(0, 0), (1, 0), (0, 10_000_000)])), 0).lines().size == max_rows
 }
 
-test "every map fits a terminal, and shows its post and its spot" (sample: Sample) {
-  plan = Plan(sample.room())
+test "every map fits a terminal, and shows its post and its spot" (layout: Layout) {
+  plan = Plan(layout.room())
   for number in 0..plan.posts.size {
     map = sketch(plan, number)
     expect map.count("@") == 1 and map.count("X") == 1
@@ -85,13 +108,19 @@ fn Grid.is_beside(self, column: Int, row: Int, wall: Segment) -> Bool {
   (right - along * dx).hypot(down - along * dy) < 1.5
 }
 
+fn Grid.is_on(self, column: Int, row: Int, pillar: Outline) -> Bool {
+  model.encloses(pillar.corners, @probe(column, row))
+    or pillar.walls().any(side => @is_beside(column, row, side))
+}
+
 fn floor_symbol(room: Room, eyes: [Point], eye: Point, target: Probe) -> u8 {
+  if room.pillars.any(pillar => model.encloses(pillar.corners, target)) { return '%' }
   if not model.sees(room, eye, target) { return ' ' }
   if eyes.any(other => other != eye and model.sees(room, other, target)) { '.' } else { '#' }
 }
 
-test "by the model, each character of a map shows what's there" (sample: Sample) {
-  room = sample.room()
+test "by the model, each character of a map shows what's there" (layout: Layout) {
+  room = layout.room()
   (plan, grid) = (Plan(room), Grid(room))
   eyes = plan.posts.map(post => post.view.eye)
   for number, post in plan.posts {
@@ -112,11 +141,10 @@ test "by the model, each character of a map shows what's there" (sample: Sample)
           'o' => expect eyes.any(
             other => other != eye and grid.is_nearest(column, row, rough(other))
           )
-          '+' => expect room.outline.corners.any(
-            corner => grid.is_nearest(column, row, rough(corner))
-          )
+          '+' => expect room.corners().any(corner => grid.is_nearest(column, row, rough(corner)))
           '-' | '|' | '/' | '\\' =>
             expect room.walls().any(wall => grid.is_beside(column, row, wall))
+          '%' => expect room.pillars.any(pillar => grid.is_on(column, row, pillar))
 
           // A middle that's exactly on the edge of a shadow may show either side of it.
           else => expect [(0, 0), (1, 1), (1, -1), (-1, 1), (-1, -1)].any(((right, up)) => {
@@ -124,6 +152,27 @@ test "by the model, each character of a map shows what's there" (sample: Sample)
           })
         }
       }
+    }
+  }
+}
+
+test "every pillar shows a %, unless posts and the spot cover it" (layout: Layout) {
+  room = layout.room()
+  (plan, grid) = (Plan(room), Grid(room))
+  for number in 0..plan.posts.size {
+    var shown = List<(Int, Int)>(), covered = List<(Int, Int)>()
+    for row, line in sketch(plan, number).lines() {
+      for at, symbol in line.bytes {
+        if symbol == '%' { shown.push((at - 2, row)) }
+        if symbol is '@' | 'o' | 'X' { covered.push((at - 2, row)) }
+      }
+    }
+
+    for pillar in room.pillars {
+      expect shown.any(((column, row)) => grid.is_on(column, row, pillar))
+        or pillar.corners.all(corner => {
+          covered.any(((column, row)) => grid.is_nearest(column, row, rough(corner)))
+        })
     }
   }
 }
