@@ -16,6 +16,7 @@ const heading_height = 72
 
 const seen_color = "#f7d56b"
 const unseen_color = "#c8352e"
+const pillar_color = "#5b4636"
 const ink = "#25303b"
 const view_colors: List<Text> = ["#e69f00", "#56b4e9", "#009e73", "#cc79a7", "#0072b2", "#d55e00"]
 
@@ -38,9 +39,11 @@ pub fn drawing(plan: Plan) -> Text {
 
   step_x = Int(map_size) + 2 * margin
   step_y = frame.height + caption_height + 2 * margin
+  pillars = frame.pillars(plan.mesh.room)
   var placed = List<Html>()
   for i, panel in panels {
-    placed.push(panel.html(margin + i % columns * step_x, heading_height + i / columns * step_y))
+    (x, y) = (margin + i % columns * step_x, heading_height + i / columns * step_y)
+    placed.push(panel.html(x, y, pillars))
   }
 
   (width, height) = (columns * step_x, heading_height + panels.size.ceil_div(columns) * step_y)
@@ -57,13 +60,14 @@ pub fn drawing(plan: Plan) -> Text {
   sheet.into_text()
 }
 
-fn Panel.html(self, x: Int, y: Int) -> Html {
+// The pillars go over the floor, so that no outline of a colored area can spill into them.
+fn Panel.html(self, x: Int, y: Int, pillars: Html) -> Html {
   """
     <g transform='translate({x} {y})'>
     <text y='0' font-size='15' font-weight='bold' fill='{ink}'>{@title}</text>
     <text y='19' font-size='12' fill='{ink}'>{@caption}</text>
     <g transform='translate(0 {caption_height})'>
-    <use href='#room' fill='#eceef0'/>{@floor}
+    <use href='#room' fill='#eceef0'/>{@floor}{pillars}
     <use href='#room' fill='none' stroke='{ink}' stroke-width='1.5'/>{@people}
     </g></g>
 
@@ -160,6 +164,13 @@ fn Frame.path(self, outline: [Rough]) -> Text {
 
 // Cells that share one path show no seams between them.
 fn Frame.paths(self, floor: [Cell]) -> Text { floor.map(cell => @path(cell.outline())).join("") }
+
+// Each has an outline, so that even the smallest shows.
+fn Frame.pillars(self, room: Room) -> Html {
+  if room.pillars.is_empty() { return "" }
+  outlines = room.pillars.map(pillar => @path(pillar.corners.map(corner => rough(corner)))).join("")
+  "<path d='{outlines}' fill='{pillar_color}' stroke='{ink}' stroke-width='1.5'/>"
+}
 
 fn Frame.tint(self, floor: [Cell], number: Int) -> Html {
   color = view_colors[number % view_colors.size]

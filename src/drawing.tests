@@ -1,5 +1,5 @@
 import ./model
-import ./samples { Sample, comb, ell }
+import ./samples { Layout, comb, ell }
 
 // Returns the polygons of each path that has this fill.
 fn shapes(svg: Str, fill: Str) -> List<List<List<Rough>>> {
@@ -50,8 +50,8 @@ test "there's a panel for each post" {
   for number in 1..=4 { expect svg.count(">Post {number} at ") == 1 }
 }
 
-test "by the model, yellow is a post's view, and red is what nobody else sees" (sample: Sample) {
-  room = sample.room()
+test "by the model, yellow is a post's view, and red is what nobody else sees" (layout: Layout) {
+  room = layout.room()
   plan = Plan(room)
   (svg, frame) = (drawing(plan), Frame(room))
   (views, duties) = (shapes(svg, seen_color), shapes(svg, unseen_color))
@@ -73,8 +73,8 @@ fn pixel_of(frame: Frame, target: model.Probe) -> Rough {
   Rough { x: (x - frame.left) * frame.scale, y: (frame.top - y) * frame.scale }
 }
 
-test "by the model, each tint is the view of its post or its marker" (sample: Sample) {
-  room = sample.room()
+test "by the model, each tint is the view of its post or its marker" (layout: Layout) {
+  room = layout.room()
   (plan, frame) = (Plan(room), Frame(room))
   panels = [
     (all_posts_panel(plan, frame), plan.posts.map(post => post.view.eye)),
@@ -95,6 +95,42 @@ test "by the model, each tint is the view of its post or its marker" (sample: Sa
   }
 }
 
+test "by the model, every picture has just the pillars in solid color, over its floor" (
+  layout: Layout,
+) {
+  room = layout.room()
+  (plan, frame) = (Plan(room), Frame(room))
+  pictures =
+    drawing(plan).split_text("<use href='#room' fill='#eceef0'/>").map(each => "{each}")[1..]
+  expect pictures.size == plan.posts.size + 3
+  for picture in pictures {
+    last_area = picture.split_text("<path d='").last() else panic("a split has a part")
+    solids = shapes("<path d='{last_area}", pillar_color)
+    expect solids.size == min(room.pillars.size, 1)
+    for solid in solids {
+      expect solid.size == room.pillars.size and not last_area.contains("opacity")
+      for target in model.probes(room) {
+        if is_painted(solid, pixel_of(frame, target)) is some(is_solid) {
+          expect is_solid == room.pillars.any(pillar => model.encloses(pillar.corners, target))
+        }
+      }
+    }
+  }
+}
+
+test "each corner is drawn with each of its colors" (layout: Layout) {
+  plan = Plan(layout.room())
+  frame = Frame(plan.mesh.room)
+  dots = first_posts_panel(plan, frame).people.into_text()
+  for i, corner in plan.mesh.corners {
+    for color in plan.mesh.colors[i] {
+      expect [7.0, 3.5, 1.75].any(
+        radius => dots.contains(frame.dot(corner, radius, paint(color)).into_text())
+      )
+    }
+  }
+}
+
 test "a post's badge and its spot's ring are drawn where they are" {
   plan = Plan(ell())
   people = break_panel(plan, Frame(ell()), 0).people.into_text()
@@ -103,8 +139,8 @@ test "a post's badge and its spot's ring are drawn where they are" {
   expect people.contains("<circle cx='186.90' cy='303.10' r='5'")
 }
 
-test "each post's panel has its own place, area, badge and spot" (sample: Sample) {
-  plan = Plan(sample.room())
+test "each post's panel has its own place, area, badge and spot" (layout: Layout) {
+  plan = Plan(layout.room())
   frame = Frame(plan.mesh.room)
   everyone = all_posts_panel(plan, frame).people.into_text()
   for i, post in plan.posts {
@@ -119,8 +155,8 @@ test "each post's panel has its own place, area, badge and spot" (sample: Sample
   }
 }
 
-test "the first posts have the large dots, and the markers have the rings" (sample: Sample) {
-  plan = Plan(sample.room())
+test "the first posts have the large dots, and the markers have the rings" (layout: Layout) {
+  plan = Plan(layout.room())
   frame = Frame(plan.mesh.room)
   dots = first_posts_panel(plan, frame).people.into_text()
   color = paint(plan.mesh.rarest_color())
