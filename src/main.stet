@@ -9,7 +9,7 @@ import ./room
 
 // Chooses posts from which volunteers see the whole floor of a gallery.
 data Options {
-  outline: cli.File?,  // one corner on each line, as x and y in cm (default: standard input)
+  outline: cli.File?,  // corners as x and y in cm, then any pillar or box (default: stdin)
   svg: cli.File?,      // also save the plan as pictures
   no_maps: Bool,       // print only the words
   brief: Bool,         // print only the report's first and last lines
@@ -30,8 +30,7 @@ fn read_input(file: cli.File?) -> List<u8> {
 // file is read, because reading a named pipe or a terminal would wait.
 fn holds_outline(path: Path) -> Bool {
   if io.stat(path)?.kind != :file { return false }
-  _ = room.parse(io.read(path).utf8_lossy()) catch room.BadLayout(_) { return false }
-  true
+  room.has_outline(io.read(path).utf8_lossy())
 }
 
 fn write_plan(plan: Plan, options: Options) {

@@ -149,3 +149,54 @@ test "--brief prints the first and last lines, and --svg still saves everything"
     expect read_file("brief.svg") is some(svg) and read_file("full.svg") == svg
   })
 }
+
+const hall = "0 0\n600 0\n600 400\n0 400\n"
+
+fn brief(room: Str, posts: Int) -> CommandResult {
+  CommandResult {
+    stdout: "The room has {room} of floor.\n"
+      + "The whole floor is seen from {posts} posts, and that is the minimum.\n",
+  }
+}
+
+test "rooms with pillars get their minimum" with scenarios {
+  with_tool(() => {
+    expect run_command("--brief", input: hall + "box 280 180 320 220\n")
+      == brief("4 corners, 1 pillar and 23.84 m²", 2)
+
+    write_file(
+      "show.txt",
+      "0 0\n1200 0\n1200 800\n0 800\n0 0\n\npillar  # a slanted display wall\n"
+        + "300, 200\n294, 209\n894, 609\n900, 600\n300, 200\n",
+    )
+    expect run_command("show.txt --brief") == brief("4 corners, 1 pillar and 95.22 m²", 2)
+
+    two = "0 0\n1000 0\n1000 400\n0 400\n"
+      + "pillar\n100 100\n450 100\n450 300\n100 300\nbox 900 100 550 300\n"
+    expect run_command("--brief", input: two) == brief("4 corners, 2 pillars and 26.00 m²", 3)
+  })
+}
+
+test "a bad layout exits with 1, prints no plan and names its line" with scenarios {
+  (input, line) = each(
+    (hall + "pillar\n300 0\n340 40\n260 40\n", 5),
+    (ell + "box 300 300 340 340\n", 7),
+    (hall + "box 280 180 320 220\nbox 100 100 500 300\n", 6),
+    (hall + "box 280 180 320 220\n100 100\n", 6),
+  )
+  with_tool(() => {
+    refused = run_command("", input: input)
+    expect refused.exit_code == 1 and refused.stdout == ""
+    expect refused.stderr.starts_with("attendants: line {line}: ")
+  })
+}
+
+test "--svg doesn't overwrite an outline with pillars, even misplaced ones" with scenarios {
+  layout = hall + each("box 1 1 9 9", "pillar\n1 1\n9 1\n1 9", "box 0 0 9 9", "box 1 1", "pillar")
+  with_tool(() => {
+    write_file("layout.txt", layout)
+    expect run_command("ell.txt --svg layout.txt")
+      == CommandResult { exit_code: 2, stderr: "attendants: --svg would overwrite an outline\n" }
+    expect read_file("layout.txt") == layout
+  })
+}

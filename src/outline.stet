@@ -118,13 +118,13 @@ pub fn Outline.outward_walls(self) -> List<Segment> {
   @walls().reversed().map(wall => Segment { from: wall.to, to: wall.from })
 }
 
-// Returns one of its walls and one of the other's that share a point, if any do.
-pub fn Outline.contact_with(self, other: Outline) -> (Segment, Segment)? {
+// Returns a wall of the other outline that shares a point with this one, if there is one.
+pub fn Outline.touched_wall(self, other: Outline) -> Segment? {
   claim (result is none) == never_touch(@corners, other.corners)
 
   others = other.walls()
   for wall in @walls() {
-    if others.first_where(each => wall.touches(each)) is some(touched) { return (wall, touched) }
+    if others.first_where(each => wall.touches(each)) is some(touched) { return touched }
   }
 
   none

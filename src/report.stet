@@ -29,7 +29,13 @@ pub fn report(plan: Plan, has_maps: Bool) -> Text {
 pub fn brief_report(plan: Plan) -> Text { "{room_text(plan.mesh.room)}\n{verdict(plan)}\n" }
 
 fn room_text(room: Room) -> Text {
-  "The room has {room.outline.corners.size} corners and {area_text(room.area())} of floor."
+  pillars = match room.pillars.size {
+    0 => ""
+    1 => ", 1 pillar"
+    count => ", {count} pillars"
+  }
+
+  "The room has {room.outline.corners.size} corners{pillars} and {area_text(room.area())} of floor."
 }
 
 fn markers_text(plan: Plan) -> Text {

@@ -1,5 +1,5 @@
 import ./drawing { drawing }
-import ./samples { Sample, arcade, comb, pinwheel }
+import ./samples { Layout, arcade, comb, pinwheel }
 
 test "a count that matches the lower bound is called the minimum" {
   expect verdict(Plan(comb(3))) == "The whole floor is seen from 3 posts, and that is the minimum."
@@ -17,8 +17,8 @@ test "the pictures don't speak of a minimum either, unless the report does" {
   expect not drawing(Plan(pinwheel())).contains("minimum")
 }
 
-test "a report only speaks of a minimum if it has a marker for each post" (sample: Sample) {
-  text = report(Plan(sample.room()), has_maps: false)
+test "a report only speaks of a minimum if it has a marker for each post" (layout: Layout) {
+  text = report(Plan(layout.room()), has_maps: false)
   expect text.contains("minimum") == (text.count("Post ") == max(text.count("Marker "), 1))
 }
 
@@ -32,17 +32,18 @@ test "a lower bound that's well below the count is given as it is" {
   }
 }
 
-test "a report gives the count after each step" (sample: Sample) {
-  plan = Plan(sample.room())
+test "a report gives the count after each step" (layout: Layout) {
+  plan = Plan(layout.room())
   lines = report(plan, has_maps: false).lines()
   expect lines[1].ends_with(" gave {posts_text(plan.first_posts.size)}.")
   expect lines[2].contains("spare posts left {plan.count_after_drops}, ")
   expect lines[2].ends_with("exchanging posts left {plan.posts.size}.")
 }
 
-test "a report gives each post its own figures and map, and lists the markers" (sample: Sample) {
-  plan = Plan(sample.room())
+test "a report gives each post its own figures and map, and lists the markers" (layout: Layout) {
+  plan = Plan(layout.room())
   text = report(plan, has_maps: true)
+  expect text.contains("\n{legend(plan.mesh.room)}\n")
   sections = text.split_text("\nPost ").list()[1..]
   expect sections.size == plan.posts.size
   for i, post in plan.posts {
@@ -61,8 +62,8 @@ test "a report gives each post its own figures and map, and lists the markers" (
   }
 }
 
-test "a brief report is the full one's first and last lines" (sample: Sample) {
-  plan = Plan(sample.room())
+test "a brief report is the full one's first and last lines" (layout: Layout) {
+  plan = Plan(layout.room())
   lines = report(plan, has_maps: true).lines()
   expect brief_report(plan) == "{lines[0]}\n{lines[lines.size - 1]}\n"
 }

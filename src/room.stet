@@ -1,7 +1,7 @@
-// A room, and how its outline is read.
+// A room, and how its outline and its pillars are read.
 import ./meaning { outline_walls, pillar_walls, stand_apart, stands_in }
 import ./outline { BadOutline, Outline }
-import ./plane { Coordinate, Point, Segment, max_coordinate }
+import ./plane { Coordinate, Point, Segment, max_coordinate, point }
 
 // The floor is what's inside the outline and outside all of the pillars.
 pub type Room { pub readonly outline: Outline, pub readonly pillars: List<Outline> }
@@ -16,7 +16,7 @@ pub spec fn is_layout(outline: Outline, pillars: [Outline]) -> Bool {
 
 // Why a pillar can't stand where it does. Another pillar is given by its position in the list.
 pub type Misfit =
-  | touches_wall(side: Segment, wall: Segment)
+  | touches_wall(Segment)
   | outside_room
   | around_room
   | touches_pillar(other: Int)
@@ -45,7 +45,7 @@ pub fn Room.new(take outline: Outline, take pillars: List<Outline> = []) -> Room
 fn misfit_in(outline: Outline, pillar: Outline) -> Misfit? {
   claim (result is none) == stands_in(pillar.corners, outline.corners)
 
-  if pillar.contact_with(outline) is some((side, wall)) { return :touches_wall(side, wall) }
+  if pillar.touched_wall(outline) is some(wall) { return :touches_wall(wall) }
   if pillar.corners.all(corner => outline.encloses(corner)) { return none }
   if pillar.encloses(outline.corners[0]) { :around_room } else { :outside_room }
 }
@@ -54,7 +54,7 @@ fn misfit_beside(pillars: [Outline], other: Int, pillar: Outline) -> Misfit? {
   require 0 <= other < pillars.size
   claim (result is none) == stand_apart(pillar.corners, pillars[other].corners)
 
-  if pillar.contact_with(pillars[other]) is not none { return :touches_pillar(other) }
+  if pillar.touched_wall(pillars[other]) is not none { return :touches_pillar(other) }
   if pillar.corners.any(corner => pillars[other].encloses(corner)) { return :inside_pillar(other) }
   if pillars[other].corners.any(corner => pillar.encloses(corner)) { return :around_pillar(other) }
   none
@@ -88,28 +88,119 @@ pub fn Room.area(self) -> F64 {
   area
 }
 
-pub type BadLayout = not_a_corner(line: Int) | too_far(line: Int) | bad_room(BadOutline)
+pub type BadLayout =
+  | not_a_corner(line: Int)
+  | not_a_box(line: Int)
+  | more_after_pillar(line: Int)
+  | corner_after_box(line: Int)
+  | too_far(line: Int)
+  | bad_room(BadOutline)
+  | bad_pillar(line: Int, fault: BadOutline)
+  | flat_box(line: Int)
+  | misplaced(BadPillar, starts: List<Int>)  // with the line that starts each pillar
 
 pub BadLayout is Shown {
   fn text(self) -> Text {
     match self {
       :not_a_corner(line) => "line {line}: expected x and y in whole centimeters, such as 250 400"
+      :not_a_box(line) => "line {line}: expected two opposite corners in whole centimeters, such as box 280 180 320 220"
+      :more_after_pillar(line) => "line {line}: a pillar's corners go on the lines below it"
+      :corner_after_box(line) =>
+        "line {line}: a box is complete, so only pillar or box can follow it"
       :too_far(line) => "line {line}: a corner can't be beyond {max_coordinate.with_commas()} cm"
       :bad_room(fault) => fault.message("a room")
+      :bad_pillar(line, fault) => "line {line}: {fault.message("a pillar")}"
+      :flat_box(line) => "line {line}: a box needs both width and depth"
+      :misplaced(bad, starts) =>
+        "line {starts[bad.pillar]}: this pillar {bad.misfit.message(starts)}"
     }
   }
 }
 
-// Reads one corner from each line, as in `250 400` or `250, 400`. A `#` starts a comment.
+fn Misfit.message(self, starts: [Int]) -> Text {
+  advice = "so draw the two as one shape"
+  match self {
+    :touches_wall(wall) => "touches or crosses the wall from {wall.from} to {wall.to}, {advice}"
+    :outside_room => "is outside the room"
+    :around_room => "is around the room, whose corners have to come first"
+    :touches_pillar(other) => "touches or crosses the one at line {starts[other]}, {advice}"
+    :inside_pillar(other) => "is inside the one at line {starts[other]}"
+    :around_pillar(other) => "is around the one at line {starts[other]}"
+  }
+}
+
+// A pillar as it's written, with the line that starts it.
+data Draft { line: Int, is_box: Bool, corners: List<Point> }
+
+// Reads the room's corners, one from each line as in `250 400` or `250, 400`, and then its pillars.
+// Each of those is a line `pillar` and its corners, or a line `box X1 Y1 X2 Y2`.
 pub fn parse(text: Str) -> Room {
-  var corners = List<Point>()
+  (room_lines, pillar_lines) = split_layout(text)
+  (corners, drafts) = (parse_corners(room_lines), parse_pillars(pillar_lines))
+  outline = Outline(corners) catch e { fail BadLayout.bad_room(e) }
+  pillars = drafts.map(draft => draft.outline())
+  Room(outline, pillars) catch e { fail BadLayout.misplaced(e, drafts.map(draft => draft.line)) }
+}
+
+// Whether the text starts with a room's outline, even if the pillars after it would be refused.
+pub fn has_outline(text: Str) -> Bool {
+  _ = Outline(parse_corners(split_layout(text).0)) catch _ { return false }
+  true
+}
+
+data Line { number: Int, content: Str }
+
+// Returns the lines before the first pillar, and the rest. A `#` starts a comment.
+fn split_layout(text: Str) -> (List<Line>, List<Line>) {
+  var lines = List<Line>()
   for index, line in text.trim_prefix("\u{feff}").lines() {
     (content, _) = line.cut('#')
-    if not content.is_blank() { corners.push(parse_corner(content, index + 1)) }
+    if not content.is_blank() { lines.push(Line { number: index + 1, content }) }
   }
 
-  outline = Outline(corners) catch e { fail BadLayout.bad_room(e) }
-  Room { outline, pillars: [] }
+  first_pillar = lines.find_where(line => line.content.words().first() is some("pillar" | "box"))
+  rest = lines.split_off(first_pillar else lines.size)
+  (lines, rest)
+}
+
+fn parse_corners(lines: [Line]) -> List<Point> {
+  lines.map(line => parse_corner(line.content, line.number))
+}
+
+// The first line has to start a pillar.
+fn parse_pillars(lines: [Line]) -> List<Draft> {
+  var drafts = List<Draft>()
+  for Line { number, content } in lines {
+    words = content.words().list()
+    match words {
+      ["pillar"] => drafts.push(Draft { line: number, is_box: false, corners: [] })
+      ["pillar", ..] => fail BadLayout.more_after_pillar(number)
+      ["box", ..] =>
+        drafts.push(Draft { line: number, is_box: true, corners: parse_box(words[1..], number) })
+      else => {
+        edit draft = drafts[drafts.size - 1]
+        if draft.is_box { fail BadLayout.corner_after_box(number) }
+        draft.corners.push(parse_corner(content, number))
+      }
+    }
+  }
+
+  drafts
+}
+
+fn Draft.outline(self) -> Outline {
+  Outline(@corners) catch e {
+    fail if @is_box { BadLayout.flat_box(@line) } else { BadLayout.bad_pillar(@line, e) }
+  }
+}
+
+fn parse_box(fields: [Str], line: Int) -> List<Point> {
+  numbers = fields.map(field => parse_coordinate(field, line)) catch :not_a_corner(_) {
+    fail BadLayout.not_a_box(line)
+  }
+
+  [x, y, to_x, to_y] = numbers else fail BadLayout.not_a_box(line)
+  [point(x, y), point(to_x, y), point(to_x, to_y), point(x, to_y)]
 }
 
 fn parse_corner(content: Str, line: Int) -> Point {

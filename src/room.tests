@@ -81,11 +81,11 @@ test "a pillar has to be inside the room, and clear of its walls" {
   expect misfit(outline, [box_of(1, 1, 599, 199)]) is none
   expect misfit(outline, [box_of(300, 300, 340, 340)]) == :outside_room
   expect misfit(outline, [box_of(-1, -1, 601, 501)]) == :around_room
-  expect misfit(outline, [box_of(100, 100, 200, 200)]) is some(:touches_wall(_, _))
+  expect misfit(outline, [box_of(100, 100, 200, 200)]) is some(:touches_wall(_))
 
   // All of this one's corners are on the floor.
   across = outline_of([(100, 100), (500, 100), (100, 400)])
-  expect misfit(outline, [across]) is some(:touches_wall(_, _))
+  expect misfit(outline, [across]) is some(:touches_wall(_))
 }
 
 test "a pillar may stand in another's hollow, but not in it, around it or against it" {
@@ -108,4 +108,76 @@ test "one more pillar, first or last, is judged as the model judges it" (layout:
       expect (misfit(room.outline, pillars) is none) == is_kept
     }
   }
+}
+
+const four_walls = "0 0\n600 0\n600 400\n0 400\n"
+
+test "reads both forms of pillar, with comments, by the room's rules for corners" {
+  room = parse(
+    four_walls
+      + " pillar# slanted\r\n10, 10\n\n# its tip\n10 +30\n30 10\n10 10\n\tbox 90  50\t50 +90 # a plinth"
+  )
+  expect room.pillars.map(pillar => pillar.corners) == [
+    [point(10, 10), point(30, 10), point(10, 30)],
+    [point(90, 50), point(90, 90), point(50, 90), point(50, 50)],
+  ]
+}
+
+test "a box is given by any two opposite corners" {
+  box = each("1 2 3 5", "3 5 1 2", "1 5 3 2", "3 2 1 5")
+  expect Set.of(parse("{four_walls}box {box}").pillars[0].corners)
+    == Set.of(box_of(1, 2, 3, 5).corners)
+}
+
+test "a malformed line among the pillars is refused by its own number" {
+  box = each("box", "box 1 2 3", "box 1 2 3 4 5", "box 1, 2, 3, 4", "box 1 2 3 4.5", "box a b c d")
+  expect refusal("{four_walls}box 7 7 9 9\n{box}")
+    == "line 6: expected two opposite corners in whole centimeters, such as box 280 180 320 220"
+  expect refusal(four_walls + "pillar 1 1") == "line 5: a pillar's corners go on the lines below it"
+  expect refusal(four_walls + "pillar\n1 1\n1 x")
+    == "line 7: expected x and y in whole centimeters, such as 250 400"
+  expect refusal(four_walls + "box 7 7 9 9\n\n# next\n100 100")
+    == "line 8: a box is complete, so only pillar or box can follow it"
+  expect refusal(four_walls + "box 1 1 2 10000001")
+    == "line 5: a corner can't be beyond 10,000,000 cm"
+}
+
+test "a pillar's own shape is refused by the line that starts it" {
+  expect refusal(four_walls + each("pillar", "pillar\nbox 1 1 2 2", "pillar\n1 1\n2 2\n1 1"))
+    == "line 5: a pillar needs at least 3 corners"
+  expect refusal(four_walls + "pillar\n1 1\n5 1\n5 1\n1 5")
+    == "line 5: the corner (5, 1) is listed twice"
+  expect refusal(four_walls + "pillar\n1 1\n5 5\n5 1\n1 5")
+    == "line 5: the wall from (1, 1) to (5, 5) runs into the wall from (5, 1) to (1, 5)"
+  expect refusal(four_walls + each("box 1 1 1 5", "box 1 1 5 1", "box 1 1 1 1"))
+    == "line 5: a box needs both width and depth"
+}
+
+test "a misplaced pillar is refused by its line, and a clash by both" {
+  start = four_walls + "box 1 1 9 9\nbox 20 20 50 50\n\n"
+  expect refusal(start + "pillar\n300 0\n340 40\n260 40")
+    == "line 8: this pillar touches or crosses the wall from (0, 0) to (600, 0), so draw the two as one shape"
+  expect refusal(start + "box 50 50 60 60")
+    == "line 8: this pillar touches or crosses the one at line 6, so draw the two as one shape"
+  expect refusal(start + "box 700 0 800 9") == "line 8: this pillar is outside the room"
+  expect refusal(start + "box -1 -1 601 401")
+    == "line 8: this pillar is around the room, whose corners have to come first"
+  expect refusal(start + "box 30 30 40 40") == "line 8: this pillar is inside the one at line 6"
+  expect refusal(start + "box 10 10 60 60") == "line 8: this pillar is around the one at line 6"
+}
+
+test "pillars alone are no room" {
+  expect refusal(each("box 1 1 2 2", "pillar\n" + four_walls)) == "a room needs at least 3 corners"
+}
+
+test "a layout that's written out is read back the same" (layout: Layout) {
+  room = layout.room()
+  lists =
+    ([room.outline] + room.pillars).map(each => each.corners.map(p => "{p.x} {p.y}\n").join(""))
+  expect parse(lists.join("pillar\n")) == room
+}
+
+test "no text after a room crashes the reader" (start: u8, text: Text) {
+  keyword = ["", "box ", "pillar\n", "box 1 1 2 2\n"][Int(start) % 4]
+  expect not refusal(four_walls + keyword + text).is_empty()
 }
