@@ -1,15 +1,17 @@
 // The final check of a plan. It goes back to the walls, and takes neither the triangles nor the
 // views on trust.
-part view_audit, duty_audit, proofs/audit
+part view_audit, duty_audit, pillar_audit, proofs/audit
 
 import ./cells { Cell, HalfPlane, Spot, all_hold, any_holds, holds, left_of, level, subtract }
 import ./meaning {
-  Place, are_opposite, bearing, blocks, is_floor, is_in_room, is_off_lines, place_of, sees, side,
+  Place, are_opposite, backward, bearing, blocks, crossing, is_floor, is_in_room, is_inside,
+  is_off_lines, lies_on, outline_walls, pillar_walls, place_of, sees, side, winding,
 }
 import ./mesh { triangle_has }
 import ./nearness { near, near_level, near_sides, point_size }
-import ./outline { is_on_floor }
+import ./outline { Outline, is_on_floor }
 import ./plane { Point, Segment }
+import ./room { Room, walls_in }
 import ./sight { View }
 import ./tiling {
   Tiling, floor_is_triangles, is_left, sight_stays_on_floor, starts_in, starts_left, triangle_holds,

@@ -183,3 +183,22 @@ test "one may stand at just the whole points that the model has in the room" (la
     expect can_stand_at(room.walls(), p) == model.is_in_room(room, model.probe_at(p))
   }
 }
+
+test "a floor that takes in a pillar is refused" {
+  pillar = box_of(280, 180, 281, 181)
+  expect has_no_floor(Tiling(Mesh(hall([pillar]))), pillar)
+  expect not has_no_floor(Tiling(Mesh(hall([]))), pillar)
+}
+
+test "one may stand against a pillar, but not inside it" {
+  room = hall([box_of(10, 10, 20, 20), box_of(280, 180, 320, 220)])
+  (eye, is_allowed) = each(
+    (point(280, 200), true),
+    (point(320, 220), true),
+    (point(279, 200), true),
+    (point(281, 200), false),
+  )
+  view = View { eye, glimpses: [], fan: [], walls: [], corners: [] }
+  expect are_all_out_of_pillars(room, [view]) == is_allowed
+  expect are_all_in_room(room.walls(), [view]) == is_allowed
+}

@@ -1,12 +1,15 @@
 // Makes a plan for a room, and has it audited.
-import ./audit { is_duty_of, is_view_from }
+import ./audit { is_duty_of, is_floor_between, is_out_of_pillars, is_view_from, sides_block_sight }
 import ./bound { Packing }
-import ./cells { Cell, Spot }
+import ./cells { Cell, Spot, any_holds }
 import ./crowd { Crowd }
 import ./evidence
 import ./exchange { Exchanger }
-import ./meaning { Place, is_floor, is_in_room, place_of, sees, watch_floor }
+import ./meaning {
+  Place, is_floor, is_in_room, is_inside, is_off_lines, outline_walls, place_of, sees, watch_floor,
+}
 import ./mesh { Mesh }
+import ./outline { Outline }
 import ./plane { Point }
 import ./proofs/lower_bound { each_marker_takes_a_person }
 import ./room { Room, walls_in }
@@ -29,6 +32,8 @@ pub type Plan {
   pub readonly posts: List<Post>,    // from left to right
   pub readonly markers: List<View>,  // the views from points that each need a post of their own
 }
+  // In these claims, the floor is just what's inside the outline and inside no pillar.
+  claim is_floor_between(@mesh.room)
   // Every point of the floor is seen from some post.
   claim every p: Place {
     if is_floor(walls_in(@mesh.room), p) {
@@ -45,6 +50,9 @@ pub type Plan {
   // Every post and every marker is in the room.
   claim every post in @posts { is_in_room(walls_in(@mesh.room), place_of(post.view.eye)) }
   claim every marker in @markers { is_in_room(walls_in(@mesh.room), place_of(marker.eye)) }
+  // None of them is inside a pillar.
+  claim every post in @posts { is_out_of_pillars(@mesh.room, post.view.eye) }
+  claim every marker in @markers { is_out_of_pillars(@mesh.room, marker.eye) }
   // A view is all of the floor that's seen from its post or its marker, and no more.
   claim every post in @posts {
     is_view_from(walls_in(@mesh.room), post.view.eye, post.view.fan)
@@ -78,7 +86,9 @@ pub fn Plan.new(take room: Room) -> Plan {
   posts = list_posts(mesh, crowd)
   views = posts.map(post => post.view)
   floor = Tiling(mesh)
+  if not audit.are_pillars_solid(floor, mesh.room) { panic("a pillar counts as floor") }
   if not audit.are_all_in_room(floor.walls, views) { panic("a post is outside the room") }
+  if not audit.are_all_out_of_pillars(mesh.room, views) { panic("a post is inside a pillar") }
   if not audit.are_true_views(floor, views) { panic("a post's view is wrong") }
   if not audit.sees_whole_floor(floor, views) { panic("the posts leave some floor unseen") }
   if not audit.needs_everyone(floor.walls, views, posts.map(post => post.lone_spot)) {
@@ -90,6 +100,7 @@ pub fn Plan.new(take room: Room) -> Plan {
   }
 
   if not audit.are_all_in_room(floor.walls, markers) { panic("a marker is outside the room") }
+  if not audit.are_all_out_of_pillars(mesh.room, markers) { panic("a marker is inside a pillar") }
   if not audit.are_true_views(floor, markers) { panic("a marker's view is wrong") }
   if not audit.are_all_apart(markers) { panic("one point sees two markers") }
   if markers.size > posts.size { panic("the lower bound is above the count") }
@@ -105,6 +116,16 @@ pub proof fn lower_bound_holds(plan: Plan, people: [Place]) {
   require watch_floor(walls_in(plan.mesh.room), people)
   claim people.size >= plan.markers.size
   claim if plan.is_minimum() { people.size >= plan.posts.size }
+}
+
+// Nobody is credited with floor that's inside a pillar, or that any of its sides hides.
+pub proof fn nobody_sees_through_a_pillar(plan: Plan, post: Post, pillar: Outline, p: Place) {
+  require plan.posts.has(post), plan.mesh.room.pillars.has(pillar)
+  require is_off_lines(p), any_holds(post.view.fan, p)
+  claim not is_inside(pillar.corners, p)
+  claim sees(outline_walls(pillar.corners), place_of(post.view.eye), p)
+
+  sides_block_sight(plan.mesh.room, pillar, place_of(post.view.eye), p)
 }
 
 // The posts watch the floor in the very sense in which fewer people can't.

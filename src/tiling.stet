@@ -2,10 +2,11 @@
 part proofs/tiling
 
 import ./meaning {
-  Place, are_opposite, bearing, blocks, crossing, is_at, is_floor, is_off_lines, place_of, sees,
-  side, winding,
+  Place, are_opposite, bearing, blocks, crossing, is_at, is_floor, is_off_lines, outline_walls,
+  place_of, sees, side, winding,
 }
-import ./mesh { Mesh }
+import ./mesh { Mesh, triangles_inside }
+import ./outline { Outline }
 import ./plane { Point, Segment, orientation }
 import ./room { walls_in }
 
@@ -19,6 +20,15 @@ pub fn Tiling.new(mesh: Mesh) -> Tiling {
   walls = mesh.room.walls()
   triangles = List.filled_by(mesh.triangles.size, i => mesh.points(i))
   if not tiles_floor(walls, triangles) { panic("the triangles aren't the floor") }
+  Tiling { walls, triangles }
+}
+
+// Takes what's inside one outline, such as a pillar, as if it were a floor.
+pub fn Tiling.inside(outline: Outline) -> Tiling {
+  claim result.walls == outline_walls(outline.corners)
+
+  (walls, triangles) = (outline.walls(), triangles_inside(outline))
+  if not tiles_floor(walls, triangles) { panic("the triangles aren't the outline's inside") }
   Tiling { walls, triangles }
 }
 

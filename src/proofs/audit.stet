@@ -224,3 +224,44 @@ proof fn duty_is_lone_floor(floor: Tiling, views: [View], duties: [List<Cell>], 
       == (is_floor(floor.walls, p) and not is_in_another_fan(views, post, p))
   }
 }
+
+proof fn pillars_add_no_winding(pillars: [Outline], p: Place) {
+  require p.w > 0, not is_in_a_pillar(pillars, p)
+  claim winding(pillars.flat_map(each => pillar_walls(each.corners)), p) == 0
+
+  if pillars.last() is some(last) {
+    pillars_add_no_winding(pillars[..pillars.size - 1], p)
+    winding_is_undone(last.corners, p)
+  }
+}
+
+proof fn winding_is_undone(corners: [Point], p: Place) {
+  claim winding(pillar_walls(corners), p) == -winding(outline_walls(corners), p)
+
+  backward_walls_unwind(outline_walls(corners).reversed(), p)
+}
+
+proof fn backward_walls_unwind(walls: [Segment], p: Place) {
+  claim winding(walls.map(wall => backward(wall)), p) == -winding(walls, p)
+
+  if walls.last() is some(last) {
+    backward_walls_unwind(walls[..walls.size - 1], p)
+    prove crossing(last.to, last.from, p) == -crossing(last.from, last.to, p)
+  }
+}
+
+// Each of a pillar's sides is among the room's walls, and blocks the same lines either way round.
+pub proof fn sides_block_sight(room: Room, pillar: Outline, eye: Place, p: Place) {
+  require room.pillars.has(pillar), sees(walls_in(room), eye, p)
+  claim sees(outline_walls(pillar.corners), eye, p)
+
+  prove every wall in outline_walls(pillar.corners) { not blocks(wall, eye, p) } by {
+    prove pillar_walls(pillar.corners).has(backward(wall))
+    prove walls_in(room).has(backward(wall))
+    blocks_either_way(wall, eye, p)
+  }
+}
+
+proof fn blocks_either_way(wall: Segment, eye: Place, p: Place) {
+  claim blocks(backward(wall), eye, p) == blocks(wall, eye, p)
+}
