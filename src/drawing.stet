@@ -92,7 +92,7 @@ fn first_posts_panel(plan: Plan, frame: Frame) -> Panel {
     title: "To start: {posts_text(plan.first_posts.size)}",
     caption: "Each triangle has a {rarest.name} corner, from which all of it is seen.",
     floor: "<path d='{triangles}' fill='none' stroke='#9aa3ad' stroke-width='0.7'/>",
-    people: Html.join(dots),
+    people: "{dots}{frame.pillars(mesh.room)}",  // The dots would hide a small pillar.
   }
 }
 

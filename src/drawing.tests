@@ -165,6 +165,8 @@ test "the first posts have the large dots, and the markers have the rings" (layo
     expect dots.contains(frame.dot(post, 7.0, color).into_text())
   }
 
+  expect dots.ends_with(frame.pillars(plan.mesh.room).into_text())
+
   rings = plan.markers.map(marker => frame.ring(rough(marker.eye)).into_text())
   expect markers_panel(plan, frame).people.into_text() == rings.join("")
 }
