@@ -1,5 +1,5 @@
 #!/bin/sh
-# Runs the built program, $PROGRAM, on large rooms whose minimum is known.
+# Runs the built program, $PROGRAM, on large rooms.
 set -eu
 
 expect_minimum() {
@@ -30,3 +30,25 @@ awk 'BEGIN {
   }
 }' > hall.txt
 expect_minimum hall.txt '1 post'
+
+# Makes a round hall of 40 corners, with a grid of boxes that are mostly in sight of each other.
+hall_with_boxes() {
+  awk -v columns="$1" -v rows="$2" 'BEGIN {
+    for (i = 0; i < 40; i++) printf "%d %d\n", 1e7 * cos(i * 0.15708), 1e7 * sin(i * 0.15708)
+    for (i = 0; i < columns * rows; i++) {
+      x = int(i % columns * 12e6 / columns) - 6e6
+      y = int(int(i / columns) * 12e6 / rows) - 6e6
+      print "box", x, y, x + 300000, y + 200000
+    }
+  }'
+}
+
+# 20 boxes have to take under ten seconds.
+hall_with_boxes 5 4 > boxes.txt
+timeout 10 "$PROGRAM" boxes.txt --svg plan.svg > out
+head -n 1 out | grep -q '^The room has 40 corners, 20 pillars and '
+tail -n 1 out | grep -q '^The whole floor is seen from '
+
+hall_with_boxes 10 10 | "$PROGRAM" --svg plan.svg > out
+head -n 1 out | grep -q '^The room has 40 corners, 100 pillars and '
+tail -n 1 out | grep -q '^The whole floor is seen from '
