@@ -48,35 +48,100 @@ The second command prints this:
   say "minimum". The plan may still be the best one.
 - **`--svg`** saves a sheet of pictures for a browser: the colored triangles, the plan, the markers'
   views, and each volunteer's view and break. It never replaces a file that holds a room's outline.
+- **`--brief`** prints only the report's first and last lines, for comparing layouts. The plan is
+  the same, and `--svg` still saves everything.
 
-It exits with 1 for an outline that isn't a room, 2 for a wrong option or input that can't be read,
-and 3 if output can't be written. A closed pipe, as with `| head`, ends it quietly with 141.
+It exits with 1 for a layout that's refused, 2 for a wrong option or input that can't be read, and 3
+if output can't be written. A closed pipe, as with `| head`, ends it quietly with 141.
 
 A room of 100 corners takes about a tenth of a second, and one of 1,000 usually a few seconds. If
 the corners are mostly in sight of each other, 500 can take 20 seconds, and 3,000 several minutes
 and about 1 GB. A round hall of 10,000 takes over two minutes and 11 GB.
 
+## Pillars and display walls
+
+Any number of these can follow the room's corners, and both are called pillars. This is
+examples/show.txt:
+
+    # A hall that's set up for a show. The room's corners come first.
+    0 0
+    1400 0
+    1400 600
+    0 600
+
+    box 200 200 320 400  # a pier
+
+    pillar  # a slanted display wall
+    700 150
+    1100 350
+    1095 360
+    695 160
+
+- A line `pillar` starts one of any shape. Its corners follow, written like the room's, until the
+  next `pillar` or `box`. A round column has to be drawn with corners, say as an octagon around it.
+- A line `box X1 Y1 X2 Y2` is a whole rectangular one, square to the axes. It gives any two opposite
+  corners, separated by blanks.
+
+A pillar isn't floor. Its sides block sight, and a post or a marker may be right against them.
+`tmp/main examples/show.txt --brief` prints this:
+
+    The room has 4 corners, 2 pillars and 81.10 m² of floor.
+    The whole floor is seen from 2 posts, and that is the minimum.
+
+The pictures show pillars solid, and the maps fill them with `%`. This is post 1's:
+
+    +----------------------------------------------------------------------+
+    |..........                 ...........................................|
+    |..........               .............................................|
+    |..........              ..............................................o
+    |..........             ..........................................     |
+    |.........+-----+      ......................................          |
+    |#########|%%%%%|     ................................--+              |
+    |#########|%%%%%|    .............................-----          ......|
+    |#########|%%%%%|  ...........................-----        ............|
+    |####X####|%%%%%| ........................----%     ...................|
+    |#########+-----+.....................-----  ..........................|
+    |##########........................++--................................|
+    |##...........................####.....................................|
+    |.........................####.........................................|
+    |.....................####.............................................|
+    +---------@------------------------------------------------------------+
+
+A pillar has to be inside the room and outside every other pillar, though it may stand in the hollow
+of a U-shaped one. It can't touch a wall or another pillar, even at one point, so draw two that touch
+as one shape. A refusal names the line that starts the pillar, or both lines if two clash.
+
+A room of 40 corners takes under a second with 20 boxes, about 5 seconds with 100, and half a minute
+and 1 GB with 400. Where many pillars stand in the open, the lower bound is often well below the
+count.
+
 ## What's proved
 
-The claims are in src/room.stet and src/plan.stet, and their terms for walls, floor and sight in
-src/meaning.stet.
+The claims are in src/outline.stet, src/room.stet and src/plan.stet, and their terms for walls, floor
+and sight in src/meaning.stet. A pillar's sides count as walls.
 
-**A list of corners is accepted just if it's a room:** it has three corners or more, and never
-crosses or touches itself. The room then has those same corners, in one direction or the other.
+**A list of corners is accepted as a room's or a pillar's outline just if** it has three corners or
+more, and never crosses or touches itself. The outline then has those same corners, in one direction
+or the other.
+
+**Those outlines are accepted as a layout just if** no two of them share any point, and each pillar's
+corners are all inside the room and outside every other pillar.
 
 The search for a plan isn't proved. Its answer is checked on every run, in exact arithmetic, and the
 program stops with a panic and prints no plan if that check fails. It's proved that any plan which
 passes is for the room that was given, and has these properties:
 
-- **The whole floor is seen.** For every point inside the walls, at any fraction of a centimeter,
-  there's a post whose line to it no wall cuts across.
+- **The floor** is just what's inside the room's outline and inside no pillar.
+- **The whole floor is seen.** For every point of it, at any fraction of a centimeter, there's a post
+  whose line to it no wall cuts across.
 - **Nobody is spare.** Each post's spot is on the floor, and a wall cuts across every other post's
   line to it.
 - **The lower bound holds.** Any people who see the whole floor, in that same sense, are at least as
   many as the markers, wherever they stand. So a plan with as many markers as posts can't be beaten.
-- **Every post and every marker is in the room,** on the floor or on a wall.
+- **Every post and every marker is in the room,** on the floor or on a wall. None is inside a
+  pillar.
 - **A view is exact.** It's all of the floor that's seen from its post or marker, and nothing else.
-  No point is in two markers' views.
+  So it has nothing that's inside a pillar or behind one. No point is in two markers' views.
 - **A break is exact.** The floor that's given as unseen is all of the floor that no other post
   sees, and nothing else.
 
@@ -88,20 +153,22 @@ Where these stop:
   corners, which are the points on whole centimeters within the limit of 100 km. That leaves out the
   walls and the edges of shadows, and every point with only a few decimals. But it's proved that any
   piece of a view or a break, however thin, has points that aren't left out.
-- The proofs start at the list of corners and end at the plan. Reading the text, and writing the
-  report, the maps and the pictures, are only tested.
+- The proofs start at the lists of corners and end at the plan. Reading the text, which turns a box
+  into four corners, and writing the report, the maps and the pictures, are only tested.
 
 ## What's only tested
 
 - That the search always finds a plan that passes the check, that its colors are right, and that it
-  ends with no more posts than a third of the corners.
-- Reading an outline's text, the words of a refusal, and that `--svg` leaves outlines alone.
+  ends with no more posts than a third of the corners, counting the pillars' corners and two more for
+  each pillar.
+- Reading a layout's text, the words and line numbers of a refusal, and that `--svg` leaves outlines
+  alone.
 - That the report and the pictures give the plan's own counts, posts, spots and markers, and say
   "minimum" only when there are as many markers as posts.
 - That nobody sees two markers at once. What's proved is the bound itself, and that the markers'
   views don't meet. A line that squeezes between two corners isn't in a view (see NOTES.md).
-- That the maps and pictures show the plan's views and breaks. On generated rooms, every character
-  of each map, and sampled points of each colored area, are compared with a plain model of sight.
-  The corners of each shape that's drawn are tested exactly.
+- That the maps and pictures show the pillars, and the plan's views and breaks. On generated rooms,
+  every character of each map, and sampled points of each colored area, are compared with a plain
+  model of sight. The corners of each shape that's drawn are tested exactly.
 - Areas, maps and pictures are worked out in floats, and are approximate. That no floor counts twice
   toward an area is tested.

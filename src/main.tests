@@ -177,6 +177,15 @@ test "rooms with pillars get their minimum" with scenarios {
   })
 }
 
+const show: [u8] = embed "../examples/show.txt"
+
+// README.md shows this.
+test "the example with pillars gets its minimum" with scenarios {
+  with_tool(() => {
+    expect run_command("--brief", input: show) == brief("4 corners, 2 pillars and 81.10 m²", 2)
+  })
+}
+
 test "a bad layout exits with 1, prints no plan and names its line" with scenarios {
   (input, line) = each(
     (hall + "pillar\n300 0\n340 40\n260 40\n", 5),
