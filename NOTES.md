@@ -15,8 +15,8 @@ A pillar is also a free-standing display wall. It isn't floor, and its sides are
 5. What's drawn as a volunteer's view is what that person sees, and what's drawn as unseen during a
    break is what nobody else sees.
 6. A layout is accepted just if it keeps these rules, and any other never gets a plan. The room and
-   each pillar have three corners or more, and never cross or touch themselves. Each pillar is inside
-   the room and outside every other pillar, and touches neither a wall nor another pillar.
+   each pillar have three corners or more, and never cross or touch themselves. Each pillar is
+   inside the room and outside every other pillar, and touches neither a wall nor another pillar.
 7. The pictures never replace a room's outline, with or without pillars.
 
 ## Other rules
@@ -36,8 +36,8 @@ A pillar is also a free-standing display wall. It isn't floor, and its sides are
 - `pillar` and `box` are in lower case, and a box's numbers have no commas.
 - A refusal gives one fault. A malformed line comes first, then a fault in the room's outline, then
   one in a pillar's own shape, and then one in where a pillar stands.
-- For three-coloring, each pillar is joined to a wall or another pillar by a cut. A corner at the end
-  of a cut may get more than one color, and is drawn with each. It counts as one post.
+- For three-coloring, each pillar is joined to a wall or another pillar by a cut. A corner at the
+  end of a cut may get more than one color, and is drawn with each. It counts as one post.
 - Posts and markers are numbered from left to right.
 - Once the count is settled, each post moves to the widest view that the search knows of from which
   it still sees all that nobody else does.
@@ -45,7 +45,7 @@ A pillar is also a free-standing display wall. It isn't floor, and its sides are
   decimals, and else as fractions. An area never reads as 0, but as "less than 1 cm²".
 - A terminal map always shows its `@` and its `X`. If they fall on the same character, `X` goes on
   the next nearest. Either may cover another post's `o`.
-- A pillar that's too small or thin to fill gets a `%` in place of one character of its sides, unless
-  posts and the spot cover them all. The legend explains `%` only if the room has pillars.
+- A pillar that's too small or thin to fill gets a `%` in place of one character of its sides,
+  unless posts and the spot cover them all. The legend explains `%` only if the room has pillars.
 - `--svg` replaces its file, unless that holds the outline of any room (exit code 2), or can't be
   read to find out (3). An outline is protected even if the pillars after it would be refused.

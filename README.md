@@ -88,7 +88,8 @@ A pillar isn't floor. Its sides block sight, and a post or a marker may be right
     The room has 4 corners, 2 pillars and 81.10 m² of floor.
     The whole floor is seen from 2 posts, and that is the minimum.
 
-The pictures show pillars solid, and the maps fill them with `%`. This is post 1's:
+The pictures show pillars solid, and the maps fill them with `%`. Without `--brief`, post 1 gets
+this map:
 
     +----------------------------------------------------------------------+
     |..........                 ...........................................|
@@ -108,8 +109,8 @@ The pictures show pillars solid, and the maps fill them with `%`. This is post 1
     +---------@------------------------------------------------------------+
 
 A pillar has to be inside the room and outside every other pillar, though it may stand in the hollow
-of a U-shaped one. It can't touch a wall or another pillar, even at one point, so draw two that touch
-as one shape. A refusal names the line that starts the pillar, or both lines if two clash.
+of a U-shaped one. It can't touch a wall or another pillar, even at one point, so draw two that
+touch as one shape. A refusal names the line that starts the pillar, or both lines if two clash.
 
 A room of 40 corners takes under a second with 20 boxes, about 5 seconds with 100, and half a minute
 and 1 GB with 400. Where many pillars stand in the open, the lower bound is often well below the
@@ -117,23 +118,23 @@ count.
 
 ## What's proved
 
-The claims are in src/outline.stet, src/room.stet and src/plan.stet, and their terms for walls, floor
-and sight in src/meaning.stet. A pillar's sides count as walls.
+The claims are in src/outline.stet, src/room.stet and src/plan.stet, and their terms for walls,
+floor and sight in src/meaning.stet. A pillar's sides count as walls.
 
 **A list of corners is accepted as a room's or a pillar's outline just if** it has three corners or
 more, and never crosses or touches itself. The outline then has those same corners, in one direction
 or the other.
 
-**Those outlines are accepted as a layout just if** no two of them share any point, and each pillar's
-corners are all inside the room and outside every other pillar.
+**Those outlines are accepted as a layout just if** no two of them share any point, and each
+pillar's corners are all inside the room and outside every other pillar.
 
 The search for a plan isn't proved. Its answer is checked on every run, in exact arithmetic, and the
 program stops with a panic and prints no plan if that check fails. It's proved that any plan which
 passes is for the room that was given, and has these properties:
 
 - **The floor** is just what's inside the room's outline and inside no pillar.
-- **The whole floor is seen.** For every point of it, at any fraction of a centimeter, there's a post
-  whose line to it no wall cuts across.
+- **The whole floor is seen.** For every point of it, at any fraction of a centimeter, there's a
+  post whose line to it no wall cuts across.
 - **Nobody is spare.** Each post's spot is on the floor, and a wall cuts across every other post's
   line to it.
 - **The lower bound holds.** Any people who see the whole floor, in that same sense, are at least as
@@ -159,8 +160,8 @@ Where these stop:
 ## What's only tested
 
 - That the search always finds a plan that passes the check, that its colors are right, and that it
-  ends with no more posts than a third of the corners, counting the pillars' corners and two more for
-  each pillar.
+  ends with no more posts than a third of the corners, counting the pillars' corners and two more
+  for each pillar.
 - Reading a layout's text, the words and line numbers of a refusal, and that `--svg` leaves outlines
   alone.
 - That the report and the pictures give the plan's own counts, posts, spots and markers, and say

@@ -246,6 +246,8 @@ proof fn backward_walls_unwind(walls: [Segment], p: Place) {
 
   if walls.last() is some(last) {
     backward_walls_unwind(walls[..walls.size - 1], p)
+
+    // A wall that's turned round crosses the ray the other way.
     prove crossing(last.to, last.from, p) == -crossing(last.from, last.to, p)
   }
 }
