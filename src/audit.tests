@@ -177,10 +177,12 @@ test "one may stand on the floor or on any wall, and nowhere else" {
 }
 
 test "one may stand at just the whole points that the model has in the room" (layout: Layout) {
+  set_time_limit(120s)
   room = layout.room()
+  walls = room.walls()
   for near in model.probes(room) {
     p = point(Int(near.x / near.w), Int(near.y / near.w))
-    expect can_stand_at(room.walls(), p) == model.is_in_room(room, model.probe_at(p))
+    expect can_stand_at(walls, p) == model.is_in_room(room, model.probe_at(p))
   }
 }
 
