@@ -1,7 +1,10 @@
 # Notes
 
 ## Open questions
-None.
+- **May the desk's post be spare?** The ticket asks for a post at the desk, and doesn't lift rule 2.
+  But the fewest posts that go with the desk may see the whole floor without it. Rule 2 is kept, so
+  the other posts are placed to leave the desk some floor of its own, even if that takes more of
+  them. If the search finds no such plan, the desk gets no post, and the report says so.
 
 ## Rules that must always hold
 A pillar is also a free-standing display wall. It isn't floor, and its sides are walls.
@@ -17,7 +20,10 @@ A pillar is also a free-standing display wall. It isn't floor, and its sides are
 6. A layout is accepted just if it keeps these rules, and any other never gets a plan. The room and
    each pillar have three corners or more, and never cross or touch themselves. Each pillar is
    inside the room and outside every other pillar, and touches neither a wall nor another pillar.
-7. The pictures never replace a room's outline, with or without pillars.
+   A desk is on the floor, or right against a wall or a pillar.
+7. The pictures never replace a room's outline, with or without pillars or a desk.
+8. A post that's said to be at the desk is exactly where the layout puts the desk.
+9. Layouts without a desk keep exactly the report and pictures that they had before desks came in.
 
 ## Other rules
 - A volunteer is a point, and sees all the way round and at any distance.
@@ -26,21 +32,24 @@ A pillar is also a free-standing display wall. It isn't floor, and its sides are
 - A line of sight may graze walls and corners on one side. A gap with no width is no line of sight,
   between pillars too.
 - Posts never outnumber a third of this sum: all corners, the pillars' included, plus two for each
-  pillar.
+  pillar. A plan with a desk may have more.
 - The same layout always gives the same plan.
 - A corner is at most 10,000,000 cm (100 km) from 0 on each axis. The numbers of corners and pillars
   have no limit. A room of 40 corners with 20 boxes takes under ten seconds.
 - Only LF and CR LF end a line.
 - The room's outline, or a pillar's, may repeat its first corner at the end, and may have corners in
   the middle of a straight wall. Any other repeated corner is refused.
-- `pillar` and `box` are in lower case, and a box's numbers have no commas.
+- `pillar`, `box` and `desk` are in lower case, and a box's or a desk's numbers have no commas.
 - A refusal gives one fault. A malformed line comes first, then a fault in the room's outline, then
-  one in a pillar's own shape, and then one in where a pillar stands.
+  one in a pillar's own shape, then one in where a pillar stands, and then one in where the desk is.
 - For three-coloring, each pillar is joined to a wall or another pillar by a cut. A corner at the
   end of a cut may get more than one color, and is drawn with each. It counts as one post.
 - Posts and markers are numbered from left to right.
 - Once the count is settled, each post moves to the widest view that the search knows of from which
-  it still sees all that nobody else does.
+  it still sees all that nobody else does. The desk's post stays put, and keeps some floor of its
+  own.
+- The count that three-coloring gave is of corners alone. A line of its own then adds the desk, and
+  the counts after dropping and exchanging include its post.
 - A post's spot is printed exactly: in whole centimeters if that's found, else with up to six
   decimals, and else as fractions. An area never reads as 0, but as "less than 1 cm²".
 - A terminal map always shows its `@` and its `X`. If they fall on the same character, `X` goes on
@@ -48,4 +57,4 @@ A pillar is also a free-standing display wall. It isn't floor, and its sides are
 - A pillar that's too small or thin to fill gets a `%` in place of one character of its sides,
   unless posts and the spot cover them all. The legend explains `%` only if the room has pillars.
 - `--svg` replaces its file, unless that holds the outline of any room (exit code 2), or can't be
-  read to find out (3). An outline is protected even if the pillars after it would be refused.
+  read to find out (3). An outline is protected even if what comes after it would be refused.
