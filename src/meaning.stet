@@ -68,6 +68,10 @@ pub spec fn is_outline(corners: [Point]) -> Bool {
 // Whether the place is inside this one outline. A place that's exactly on it may count or not.
 pub spec fn is_inside(corners: [Point], p: Place) -> Bool { is_floor(outline_walls(corners), p) }
 
+pub spec fn is_against(corners: [Point], p: Place) -> Bool {
+  any wall in outline_walls(corners) { lies_on(wall, p) }
+}
+
 // Whether two outlines share no place at all.
 pub spec fn never_touch(a: [Point], b: [Point]) -> Bool {
   every wall in outline_walls(a) {

@@ -3,8 +3,8 @@ part proofs/outline
 
 import ./cells { Spot, left_of }
 import ./meaning {
-  Place, backward, is_floor, is_inside, is_outline, keep_apart, lies_on, never_touch, outline_walls,
-  pillar_walls, place_of,
+  Place, backward, is_against, is_floor, is_inside, is_outline, keep_apart, lies_on, never_touch,
+  outline_walls, pillar_walls, place_of,
 }
 import ./plane { Point, Segment, orientation }
 
@@ -134,6 +134,12 @@ pub fn Outline.encloses(self, p: Point) -> Bool {
   claim result == is_inside(@corners, place_of(p))
 
   is_on_floor(@walls(), Spot { x: p.x, y: p.y, w: 1 })
+}
+
+pub fn Outline.runs_through(self, p: Point) -> Bool {
+  claim result == is_against(@corners, place_of(p))
+
+  @walls().any(wall => wall.has(p))
 }
 
 // Counts the walls that cross a ray going right from the spot: 1 for upward, and -1 for downward.

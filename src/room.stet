@@ -1,16 +1,31 @@
 // A room, and how its outline and its pillars are read.
-import ./meaning { outline_walls, pillar_walls, stand_apart, stands_in }
+import ./meaning {
+  is_against, is_inside, outline_walls, pillar_walls, place_of, stand_apart, stands_in,
+}
 import ./outline { BadOutline, Outline }
 import ./plane { Coordinate, Point, Segment, max_coordinate, point }
 
 // The floor is what's inside the outline and outside all of the pillars.
-pub type Room { pub readonly outline: Outline, pub readonly pillars: List<Outline> }
+pub type Room {
+  pub readonly outline: Outline,
+  pub readonly pillars: List<Outline>,
+  pub readonly desk: Point? = none,  // it takes up no floor, and blocks no sight
+}
   claim is_layout(@outline, @pillars)
+  claim if @desk is some(desk) { is_desk_site(@outline, @pillars, desk) }
 
 pub spec fn is_layout(outline: Outline, pillars: [Outline]) -> Bool {
   every i in 0..pillars.size {
     stands_in(pillars[i].corners, outline.corners)
       and every j in 0..i { stand_apart(pillars[i].corners, pillars[j].corners) }
+  }
+}
+
+// A desk may be on the floor, or right against a wall or a pillar.
+pub spec fn is_desk_site(outline: Outline, pillars: [Outline], desk: Point) -> Bool {
+  p = place_of(desk)
+  (is_inside(outline.corners, p) or is_against(outline.corners, p)) and every pillar in pillars {
+    not is_inside(pillar.corners, p) or is_against(pillar.corners, p)
   }
 }
 
@@ -29,7 +44,7 @@ pub fn Room.new(take outline: Outline, take pillars: List<Outline> = []) -> Room
   // Every layout is accepted, and nothing else is.
   claim succeeds == is_layout(old outline, old pillars)
   claim if succeeds {
-    result.outline == old outline and result.pillars == old pillars
+    result.outline == old outline and result.pillars == old pillars and result.desk is none
   }
 
   for i, pillar in pillars {
@@ -58,6 +73,24 @@ fn misfit_beside(pillars: [Outline], other: Int, pillar: Outline) -> Misfit? {
   if pillar.corners.any(corner => pillars[other].encloses(corner)) { return :inside_pillar(other) }
   if pillars[other].corners.any(corner => pillar.encloses(corner)) { return :around_pillar(other) }
   none
+}
+
+// A pillar is given by its position in the list.
+pub type BadDesk = outside_room | inside_pillar(Int)
+
+pub fn Room.with_desk(self, desk: Point) -> Room {
+  // Every place for a desk is accepted, and no other is.
+  claim succeeds == is_desk_site(@outline, @pillars, desk)
+  claim if succeeds {
+    result.outline == @outline and result.pillars == @pillars and result.desk == desk
+  }
+
+  if not @outline.encloses(desk) and not @outline.runs_through(desk) { fail BadDesk.outside_room }
+  for i, pillar in @pillars {
+    if pillar.encloses(desk) and not pillar.runs_through(desk) { fail BadDesk.inside_pillar(i) }
+  }
+
+  Room { ..self, desk }
 }
 
 pub spec fn walls_in(room: Room) -> [Segment] {

@@ -110,6 +110,28 @@ test "one more pillar, first or last, is judged as the model judges it" (layout:
   }
 }
 
+fn desk_fault(room: Room, desk: Point) -> BadDesk? {
+  _ = room.with_desk(desk) catch e { return e }
+  none
+}
+
+test "a desk may be against any wall or pillar, but not a centimeter beyond" {
+  room = hall([box_of(1, 1, 9, 9), box_of(280, 180, 320, 220)])
+  (right, up) = each((1, 0), (1, 1), (0, 1), (-1, 1), (-1, 0), (-1, -1), (0, -1), (1, -1))
+  expect desk_fault(room, point(300 + 19 * right, 200 + 19 * up)) == :inside_pillar(1)
+  expect desk_fault(room, point(300 + 20 * right, 200 + 20 * up)) is none
+  expect desk_fault(room, point(300 + 300 * right, 200 + 200 * up)) is none
+  expect desk_fault(room, point(300 + 301 * right, 200 + 201 * up)) == :outside_room
+}
+
+test "a desk is accepted just where the model says that it's in the room" (layout: Layout) {
+  room = layout.room()
+  for probe in model.probes(room) {
+    desk = point(Int(probe.x / probe.w), Int(probe.y / probe.w))
+    expect (desk_fault(room, desk) is none) == model.is_in_room(room, model.probe_at(desk))
+  }
+}
+
 const four_walls = "0 0\n600 0\n600 400\n0 400\n"
 
 test "reads both forms of pillar, with comments, by the room's rules for corners" {
