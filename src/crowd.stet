@@ -72,11 +72,13 @@ pub fn Crowd.duty(self, mesh: Mesh, eye: Point) -> List<Patch> {
   duty
 }
 
+pub fn Crowd.is_spare(self, mesh: Mesh, eye: Point) -> Bool { @duty(mesh, eye).is_empty() }
+
 // Drops people who have no duty, starting with those who see least. Dropping someone can only add
-// to the others' duties, so one pass leaves nobody spare.
+// to the others' duties, so one pass leaves nobody spare, other than whoever is at the desk.
 pub fn Crowd.drop_spares(edit self, mesh: Mesh) {
   by_area = @views.map((eye, view) => (cells.total_area(view.fan), eye)).sorted_by(each => each.0)
   for (_, eye) in by_area {
-    if @duty(mesh, eye).is_empty() { @remove(eye) }
+    if eye != mesh.room.desk and @is_spare(mesh, eye) { @remove(eye) }
   }
 }

@@ -1,4 +1,5 @@
 // Exchanges posts for other points, in search of fewer. The whole floor stays seen at every step.
+// A post at the desk is never moved or dropped.
 import random
 import ./cells { total_area }
 import ./crowd { Crowd }
@@ -22,18 +23,22 @@ pub fn Exchanger.new(mesh: Mesh, posts: Crowd) -> Exchanger {
 // Gives each post a turn. Most exchanges save nothing at once, but they shift the other posts'
 // duties, until one point can take over two of them.
 pub fn Exchanger.run_round(edit self, mesh: Mesh, edit posts: Crowd) {
-  var order = posts.views.keys()
+  var order = movable_posts(mesh, posts)
   @rng.shuffle(edit order)
   for post in order {
     if posts.views.has(post) { @relieve(mesh, edit posts, post) }
   }
 }
 
-// Leaves each post with a wide view, and none spare.
+// Leaves each post but the desk's with a wide view, and none of those spare.
 pub fn Exchanger.finish(self, mesh: Mesh, edit posts: Crowd) {
   if posts.views.size == 1 { return }  // It sees everything already.
-  for post in posts.views.keys() { @widen_view(mesh, edit posts, post) }
+  for post in movable_posts(mesh, posts) { @widen_view(mesh, edit posts, post) }
   posts.drop_spares(mesh)
+}
+
+fn movable_posts(mesh: Mesh, posts: Crowd) -> List<Point> {
+  posts.views.keys().filter(post => post != mesh.room.desk)
 }
 
 // Moves a post to a point that sees all of its duty. It prefers one that may see another post's

@@ -23,6 +23,7 @@ pub data Post {
   view: View,
   duty: List<Cell>,  // the floor that goes unseen during this post's break
   lone_spot: Spot,   // a point of that floor
+  is_at_desk: Bool,
 }
 
 pub type Plan {
@@ -47,6 +48,8 @@ pub type Plan {
         == (j == i)
     }
   }
+  // A post is said to be at the desk just if it's exactly where the layout puts one.
+  claim every post in @posts { post.is_at_desk == (@mesh.room.desk == post.view.eye) }
   // Every post and every marker is in the room.
   claim every post in @posts { is_in_room(walls_in(@mesh.room), place_of(post.view.eye)) }
   claim every marker in @markers { is_in_room(walls_in(@mesh.room), place_of(marker.eye)) }
@@ -79,9 +82,16 @@ pub fn Plan.new(take room: Room) -> Plan {
   mesh = Mesh(room)
   first_posts = mesh.corners_colored(mesh.rarest_color())
   var crowd = Crowd(mesh, first_posts)
+  if mesh.room.desk is some(desk) {
+    crowd.add(sight.view_from(mesh, desk) else panic("the desk is in the room"))
+  }
+
   crowd.drop_spares(mesh)
   count_after_drops = crowd.views.size
   markers = close_gap(mesh, edit crowd)
+
+  // Nobody may be spare, even at the desk.
+  if mesh.room.desk is some(desk) and crowd.is_spare(mesh, desk) { crowd.remove(desk) }
 
   posts = list_posts(mesh, crowd)
   views = posts.map(post => post.view)
@@ -110,6 +120,8 @@ pub fn Plan.new(take room: Room) -> Plan {
 }
 
 pub fn Plan.is_minimum(self) -> Bool { @markers.size == @posts.size }
+
+pub fn Plan.has_desk_post(self) -> Bool { @posts.any(post => post.is_at_desk) }
 
 // No count that's called the minimum can be beaten, and no lower bound is above the true minimum.
 pub proof fn lower_bound_holds(plan: Plan, people: [Place]) {
@@ -155,6 +167,6 @@ fn list_posts(mesh: Mesh, crowd: Crowd) -> List<Post> {
   views.map(view => {
     duty = crowd.duty(mesh, view.eye).map(patch => patch.cell)
     lone_spot = evidence.lone_spot(walls, eyes.filter(eye => eye != view.eye), duty)
-    Post { view, duty, lone_spot }
+    Post { view, duty, lone_spot, is_at_desk: view.eye == mesh.room.desk }
   })
 }

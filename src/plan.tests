@@ -1,11 +1,30 @@
 import ./model { Probe, probe_at, probes }
-import ./samples { Layout, box_of, hall, room_of }
+import ./plane { point }
+import ./samples { Layout, Shop, box_of, comb, hall, room_of }
 
 test "by the model, posts are in the room, see all of it, and are each needed" (layout: Layout) {
   room = layout.room()
   plan = Plan(room)
+  expect plan.posts.size <= (room.corners().size + 2 * room.pillars.size) / 3
+  expect not plan.has_desk_post()
+  check_by_model(room, plan)
+}
+
+test "so are the posts of a room with a desk" (shop: Shop) {
+  room = shop.room()
+  plan = Plan(room)
+  expect plan.posts.all(post => post.is_at_desk == (post.view.eye == room.desk))
+  check_by_model(room, plan)
+}
+
+test "a desk takes the place of a post whose floor it sees" {
+  plan = Plan(comb(3).with_desk(point(351, 400)))
+  expect plan.posts.map(post => post.is_at_desk) == [false, true, false]
+  expect plan.posts[1].view.eye == point(351, 400) and plan.is_minimum()
+}
+
+fn check_by_model(room: Room, plan: Plan) {
   eyes = plan.posts.map(post => post.view.eye)
-  expect eyes.size <= (room.corners().size + 2 * room.pillars.size) / 3
   expect eyes.all(eye => model.is_in_room(room, probe_at(eye)))
   for target in probes(room) {
     expect eyes.any(eye => model.sees(room, eye, target)) == model.is_in_room(room, target)

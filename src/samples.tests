@@ -151,3 +151,28 @@ pub fn random_pillar(edit rng: random.Rng, room: Outline) -> List<Point> {
   (a, b) = (corners[0], corners[1])
   [a, point(b.x, a.y), b, point(a.x, b.y)]
 }
+
+pub type Seat = in_corner | by_wall | anywhere
+
+// A recipe for a random room with a desk.
+pub data Shop { layout: Layout, seat: Seat }
+
+pub fn Shop.room(self) -> Room {
+  room = @layout.room()
+  (low, high) = room.outline.bounds()
+  var rng = random.new(@layout.sample.seed)
+  loop {
+    wall = rng.choice(room.walls()) else panic("a room has walls")
+    desk = match @seat {
+      :in_corner => wall.from
+      :by_wall => point(
+        (wall.from.x + wall.to.x + rng.below(2)).floor_div(2),
+        (wall.from.y + wall.to.y + rng.below(2)).floor_div(2),
+      )
+      :anywhere =>
+        point(low.x + rng.below(high.x - low.x + 1), low.y + rng.below(high.y - low.y + 1))
+    }
+
+    return room.with_desk(desk) catch _ { continue }
+  }
+}
