@@ -4,7 +4,7 @@ import ./cells { Cell, Rough, rough, total_area }
 import ./mesh { Color }
 import ./plan { Plan }
 import ./plane { Point }
-import ./report { area_text, posts_text }
+import ./report { area_text, place_text, posts_text }
 import ./room { Room }
 
 // These are in pixels.
@@ -126,9 +126,10 @@ fn markers_panel(plan: Plan, frame: Frame) -> Panel {
 // The unseen floor has an outline and a ring, so that even a sliver of it shows.
 fn break_panel(plan: Plan, frame: Frame, i: Int) -> Panel {
   post = plan.posts[i]
+  whose = if post.is_at_desk { "the desk's" } else { "its" }
   Panel {
-    title: "Post {i + 1} at {post.view.eye}",
-    caption: "Yellow and red: its view. Red: unseen on a break ({area_text(total_area(post.duty))}).",
+    title: "Post {i + 1} at {place_text(post)}",
+    caption: "Yellow and red: {whose} view. Red: unseen on a break ({area_text(total_area(post.duty))}).",
     floor: """
       <path d='{frame.paths(post.view.fan)}' fill='{seen_color}'/>
       <path d='{frame.paths(post.duty)}' fill='{unseen_color}' stroke='{unseen_color}' stroke-width='0.8'/>

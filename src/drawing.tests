@@ -1,4 +1,5 @@
 import ./model
+import ./plane { point }
 import ./samples { Layout, comb, ell }
 
 // Returns the polygons of each path that has this fill.
@@ -177,4 +178,13 @@ test "the panels are in rows of three, on a sheet that holds them all" {
   expect places[1..].filter(place => place != "0 {caption_height}")
     == ["24 72", "492 72", "960 72", "24 416", "492 416", "960 416", "24 760"]
   expect svg.contains("viewBox='0 0 1404 1104'")
+}
+
+test "the desk's picture names it, and no other post's does" {
+  plan = Plan(comb(3).with_desk(point(351, 400)))
+  panels = [0, 1, 2].map(i => break_panel(plan, Frame(plan.mesh.room), i))
+  expect panels[1].title == "Post 2 at the desk, (351, 400)"
+  expect panels[1].caption.starts_with("Yellow and red: the desk's view. ")
+  expect panels.map(panel => (panel.title + panel.caption).contains("desk")) == [false, true, false]
+  expect drawing(plan).contains("seen from 3 posts, counting the desk, and that is the minimum.")
 }

@@ -1,6 +1,6 @@
 // The plan in words.
 import ./cells { total_area }
-import ./plan { Plan }
+import ./plan { Plan, Post }
 import ./room { Room }
 import ./sketch { legend, sketch }
 
@@ -8,14 +8,18 @@ pub fn report(plan: Plan, has_maps: Bool) -> Text {
   var text = """
     {room_text(plan.mesh.room)}
     Cutting it into triangles and three-coloring the corners gave {posts_text(plan.first_posts.size)}.
-    Dropping spare posts left {plan.count_after_drops}, and exchanging posts left {plan.posts.size}.
+    {desk_step(plan)}Dropping spare posts left {plan.count_after_drops}, and exchanging posts left {plan.posts.size}.
 
     """
+  if plan.mesh.room.desk is not none and not plan.has_desk_post() {
+    text.add("The desk's post was dropped too, since it was spare in every plan that was found.\n")
+  }
+
   if has_maps { text.add("\n{legend(plan.mesh.room)}\n") }
   for i, post in plan.posts {
     text.add("""
 
-      Post {i + 1} is at {post.view.eye}, and sees {area_text(total_area(post.view.fan))}.
+      Post {i + 1} is at {place_text(post)}, and sees {area_text(total_area(post.view.fan))}.
         During its break {area_text(total_area(post.duty))} goes unseen, including the spot {post.lone_spot}.
 
       """)
@@ -38,6 +42,17 @@ fn room_text(room: Room) -> Text {
   "The room has {room.outline.corners.size} corners{pillars} and {area_text(room.area())} of floor."
 }
 
+// Returns a whole line, or nothing if there's no desk.
+fn desk_step(plan: Plan) -> Text {
+  desk = plan.mesh.room.desk else return ""
+  if plan.first_posts.has(desk) { return "That already includes the desk.\n" }
+  "Adding the desk made {plan.first_posts.size + 1}.\n"
+}
+
+pub fn place_text(post: Post) -> Text {
+  if post.is_at_desk { "the desk, {post.view.eye}" } else { "{post.view.eye}" }
+}
+
 fn markers_text(plan: Plan) -> Text {
   count = plan.markers.size
   if count == 1 { return "Lower bound: 1, since any room needs a post.\n" }
@@ -48,7 +63,8 @@ fn markers_text(plan: Plan) -> Text {
 }
 
 pub fn verdict(plan: Plan) -> Text {
-  posts = posts_text(plan.posts.size)
+  var posts = posts_text(plan.posts.size)
+  if plan.has_desk_post() { posts.add(", counting the desk") }
   if plan.is_minimum() {
     return "The whole floor is seen from {posts}, and that is the minimum."
   }

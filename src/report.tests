@@ -1,5 +1,6 @@
 import ./drawing { drawing }
-import ./samples { Layout, arcade, comb, pinwheel }
+import ./plane { point }
+import ./samples { Layout, Shop, arcade, comb, ell, pinwheel }
 
 test "a count that matches the lower bound is called the minimum" {
   expect verdict(Plan(comb(3))) == "The whole floor is seen from 3 posts, and that is the minimum."
@@ -66,4 +67,38 @@ test "a brief report is the full one's first and last lines" (layout: Layout) {
   plan = Plan(layout.room())
   lines = report(plan, has_maps: true).lines()
   expect brief_report(plan) == "{lines[0]}\n{lines[lines.size - 1]}\n"
+}
+
+test "the desk is added after three-coloring, unless that chose its corner" {
+  expect report(Plan(ell().with_desk(point(137, 61))), has_maps: false).lines()[1..4] == [
+    "Cutting it into triangles and three-coloring the corners gave 1 post.",
+    "Adding the desk made 2.",
+    "Dropping spare posts left 1, and exchanging posts left 1.",
+  ]
+  expect report(Plan(ell().with_desk(point(200, 200))), has_maps: false).lines()[2]
+    == "That already includes the desk."
+}
+
+test "a post that's said to be at the desk is there, and is counted" (shop: Shop) {
+  room = shop.room()
+  desk = room.desk else panic("a shop has a desk")
+  plan = Plan(room)
+  text = report(plan, has_maps: true)
+  for i, post in plan.posts {
+    name = if post.view.eye == desk { "the desk, " } else { "" }
+    expect text.contains(
+      "\nPost {i + 1} is at {name}({post.view.eye.x}, {post.view.eye.y}), and sees "
+    )
+  }
+
+  has_post = plan.posts.any(post => post.view.eye == desk)
+  expect text.contains("from {posts_text(plan.posts.size)}, counting the desk, ") == has_post
+  expect text.contains("The desk's post was dropped") == not has_post
+  expect text.contains("minimum") == (plan.posts.size == plan.markers.size)
+  expect text.lines()[..2] == report(Plan(shop.layout.room()), has_maps: false).lines()[..2]
+}
+
+test "nothing speaks of a desk if there's none" (layout: Layout) {
+  plan = Plan(layout.room())
+  expect not report(plan, has_maps: true).contains("desk") and not drawing(plan).contains("desk")
 }
