@@ -9,7 +9,7 @@ import ./room
 
 // Chooses posts from which volunteers see the whole floor of a gallery.
 data Options {
-  outline: cli.File?,  // corners as x and y in cm, then any pillar or box (default: stdin)
+  outline: cli.File?,  // corners as x y in cm, then any pillar, box or desk (default: stdin)
   svg: cli.File?,      // also save the plan as pictures
   no_maps: Bool,       // print only the words
   brief: Bool,         // print only the report's first and last lines

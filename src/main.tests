@@ -192,6 +192,10 @@ test "a bad layout exits with 1, prints no plan and names its line" with scenari
     (ell + "box 300 300 340 340\n", 7),
     (hall + "box 280 180 320 220\nbox 100 100 500 300\n", 6),
     (hall + "box 280 180 320 220\n100 100\n", 6),
+    (ell + "desk 201 201\n", 7),
+    (hall + "box 280 180 320 220\ndesk 281 200\n", 6),
+    (hall + "desk 100 100\ndesk 500 300\n", 6),
+    (hall + "desk 100\n", 5),
   )
   with_tool(() => {
     refused = run_command("", input: input)
@@ -207,5 +211,41 @@ test "--svg doesn't overwrite an outline with pillars, even misplaced ones" with
     expect run_command("ell.txt --svg layout.txt")
       == CommandResult { exit_code: 2, stderr: "attendants: --svg would overwrite an outline\n" }
     expect read_file("layout.txt") == layout
+  })
+}
+
+test "nor one with a desk, even a bad one" with scenarios {
+  layout = hall + each("desk 1 1", "box 1 1 9 9\ndesk 0 0", "desk -1 0", "desk", "desk 1 1\n5 5")
+  with_tool(() => {
+    write_file("layout.txt", layout)
+    expect run_command("ell.txt --svg layout.txt")
+      == CommandResult { exit_code: 2, stderr: "attendants: --svg would overwrite an outline\n" }
+    expect read_file("layout.txt") == layout
+  })
+}
+
+fn brief_with_desk(room: Str, posts: Str) -> CommandResult {
+  CommandResult {
+    stdout: "The room has {room} of floor.\n"
+      + "The whole floor is seen from {posts}, counting the desk, and that is the minimum.\n",
+  }
+}
+
+test "rooms with a desk get their minimum" with scenarios {
+  with_tool(() => {
+    expect run_command("--brief", input: hall + "desk 300 0\n")
+      == brief_with_desk("4 corners and 24.00 m²", "1 post")
+    expect run_command("", input: hall + "desk 300 0\n").stdout
+      .contains("\nPost 1 is at the desk, (300, 0), and sees 24.00 m².\n")
+
+    write_file("shop.txt", ell + "desk 137 61  # by the door\n\n# end\n")
+    expect run_command("shop.txt --brief") == brief_with_desk("6 corners and 18.00 m²", "1 post")
+
+    expect run_command("--brief", input: hall + "box 280 180 320 220\ndesk 50 50\n")
+      == brief_with_desk("4 corners, 1 pillar and 23.84 m²", "2 posts")
+
+    u = "-450 -100\n450 -100\n450 500\n250 500\n250 100\n-250 100\n-250 500\n-450 500\n"
+    expect run_command("--brief", input: u + "desk -313 -39\n")
+      == brief_with_desk("8 corners and 34.00 m²", "2 posts")
   })
 }

@@ -1,4 +1,4 @@
-// A room, and how its outline and its pillars are read.
+// A room, and how its outline, its pillars and its desk are read.
 import ./meaning {
   is_against, is_inside, outline_walls, pillar_walls, place_of, stand_apart, stands_in,
 }
@@ -131,6 +131,11 @@ pub type BadLayout =
   | bad_pillar(line: Int, fault: BadOutline)
   | flat_box(line: Int)
   | misplaced(BadPillar, starts: List<Int>)  // with the line that starts each pillar
+  | not_a_desk(line: Int)
+  | desk_too_far(line: Int)
+  | more_after_desk(line: Int, desk_line: Int)
+  | desk_outside_room(line: Int)
+  | desk_inside_pillar(line: Int, pillar_line: Int)
 
 pub BadLayout is Shown {
   fn text(self) -> Text {
@@ -139,13 +144,22 @@ pub BadLayout is Shown {
       :not_a_box(line) => "line {line}: expected two opposite corners in whole centimeters, such as box 280 180 320 220"
       :more_after_pillar(line) => "line {line}: a pillar's corners go on the lines below it"
       :corner_after_box(line) =>
-        "line {line}: a box is complete, so only pillar or box can follow it"
+        "line {line}: a box is complete, so only pillar, box or desk can follow it"
       :too_far(line) => "line {line}: a corner can't be beyond {max_coordinate.with_commas()} cm"
       :bad_room(fault) => fault.message("a room")
       :bad_pillar(line, fault) => "line {line}: {fault.message("a pillar")}"
       :flat_box(line) => "line {line}: a box needs both width and depth"
       :misplaced(bad, starts) =>
         "line {starts[bad.pillar]}: this pillar {bad.misfit.message(starts)}"
+      :not_a_desk(line) =>
+        "line {line}: expected the desk's x and y in whole centimeters, such as desk 250 400"
+      :desk_too_far(line) =>
+        "line {line}: the desk can't be beyond {max_coordinate.with_commas()} cm"
+      :more_after_desk(line, desk_line) =>
+        "line {line}: no corner, pillar or second desk can follow the desk at line {desk_line}"
+      :desk_outside_room(line) => "line {line}: the desk is outside the room"
+      :desk_inside_pillar(line, pillar_line) =>
+        "line {line}: the desk is inside the pillar at line {pillar_line}"
     }
   }
 }
@@ -166,16 +180,26 @@ fn Misfit.message(self, starts: [Int]) -> Text {
 data Draft { line: Int, is_box: Bool, corners: List<Point> }
 
 // Reads the room's corners, one from each line as in `250 400` or `250, 400`, and then its pillars.
-// Each of those is a line `pillar` and its corners, or a line `box X1 Y1 X2 Y2`.
+// Each of those is a line `pillar` and its corners, or a line `box X1 Y1 X2 Y2`. The last line may
+// be `desk X Y`.
 pub fn parse(text: Str) -> Room {
-  (room_lines, pillar_lines) = split_layout(text)
+  (room_lines, pillar_lines, desk_lines) = split_layout(text)
   (corners, drafts) = (parse_corners(room_lines), parse_pillars(pillar_lines))
+  written_desk = parse_desk(desk_lines)
   outline = Outline(corners) catch e { fail BadLayout.bad_room(e) }
   pillars = drafts.map(draft => draft.outline())
-  Room(outline, pillars) catch e { fail BadLayout.misplaced(e, drafts.map(draft => draft.line)) }
+  starts = drafts.map(draft => draft.line)
+  room = Room(outline, pillars) catch e { fail BadLayout.misplaced(e, starts) }
+  (desk, line) = written_desk else return room
+  room.with_desk(desk) catch e {
+    fail match e {
+      :outside_room => BadLayout.desk_outside_room(line)
+      :inside_pillar(pillar) => BadLayout.desk_inside_pillar(line, starts[pillar])
+    }
+  }
 }
 
-// Whether the text starts with a room's outline, even if the pillars after it would be refused.
+// Whether the text starts with a room's outline, even if what comes after it would be refused.
 pub fn has_outline(text: Str) -> Bool {
   _ = Outline(parse_corners(split_layout(text).0)) catch _ { return false }
   true
@@ -183,17 +207,19 @@ pub fn has_outline(text: Str) -> Bool {
 
 data Line { number: Int, content: Str }
 
-// Returns the lines before the first pillar, and the rest. A `#` starts a comment.
-fn split_layout(text: Str) -> (List<Line>, List<Line>) {
+// Returns the room's lines, the pillars', and those from the desk on. A `#` starts a comment.
+fn split_layout(text: Str) -> (List<Line>, List<Line>, List<Line>) {
   var lines = List<Line>()
   for index, line in text.trim_prefix("\u{feff}").lines() {
     (content, _) = line.cut('#')
     if not content.is_blank() { lines.push(Line { number: index + 1, content }) }
   }
 
+  desk = lines.find_where(line => line.content.words().first() is some("desk"))
+  desk_lines = lines.split_off(desk else lines.size)
   first_pillar = lines.find_where(line => line.content.words().first() is some("pillar" | "box"))
-  rest = lines.split_off(first_pillar else lines.size)
-  (lines, rest)
+  pillar_lines = lines.split_off(first_pillar else lines.size)
+  (lines, pillar_lines, desk_lines)
 }
 
 fn parse_corners(lines: [Line]) -> List<Point> {
@@ -234,6 +260,22 @@ fn parse_box(fields: [Str], line: Int) -> List<Point> {
 
   [x, y, to_x, to_y] = numbers else fail BadLayout.not_a_box(line)
   [point(x, y), point(to_x, y), point(to_x, to_y), point(x, to_y)]
+}
+
+// Returns the desk and its line's number. If there are lines, the first has to start with `desk`.
+fn parse_desk(lines: [Line]) -> (Point, Int)? {
+  Line { number, content } = try lines.first()
+  numbers = content.words().list()[1..].map(field => parse_coordinate(field, number)) catch e {
+    fail if e is :too_far(_) {
+      BadLayout.desk_too_far(number)
+    } else {
+      BadLayout.not_a_desk(number)
+    }
+  }
+
+  [x, y] = numbers else fail BadLayout.not_a_desk(number)
+  if lines.get(1) is some(next) { fail BadLayout.more_after_desk(next.number, number) }
+  (point(x, y), number)
 }
 
 fn parse_corner(content: Str, line: Int) -> Point {

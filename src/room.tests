@@ -159,7 +159,7 @@ test "a malformed line among the pillars is refused by its own number" {
   expect refusal(four_walls + "pillar\n1 1\n1 x")
     == "line 7: expected x and y in whole centimeters, such as 250 400"
   expect refusal(four_walls + "box 7 7 9 9\n\n# next\n100 100")
-    == "line 8: a box is complete, so only pillar or box can follow it"
+    == "line 8: a box is complete, so only pillar, box or desk can follow it"
   expect refusal(four_walls + "box 1 1 2 10000001")
     == "line 5: a corner can't be beyond 10,000,000 cm"
 }
@@ -200,6 +200,39 @@ test "a layout that's written out is read back the same" (layout: Layout) {
 }
 
 test "no text after a room crashes the reader" (start: u8, text: Text) {
-  keyword = ["", "box ", "pillar\n", "box 1 1 2 2\n"][Int(start) % 4]
+  keyword = ["", "box ", "pillar\n", "box 1 1 2 2\n", "desk ", "desk 1 1\n"][Int(start) % 6]
   expect not refusal(four_walls + keyword + text).is_empty()
+}
+
+test "reads a desk after the corners or either form of pillar, and changes nothing else" {
+  layout = four_walls + each("", "box 1 1 9 9\n", "pillar\n1 1\n9 1\n1 9\n")
+  desk = each("desk 137 61", "\n# sales\n\tdesk  +137\t61# by the door\r\n\r\n# end\n")
+  expect parse(layout + desk) == parse(layout).with_desk(point(137, 61))
+}
+
+test "a malformed desk is refused by its line" {
+  desk = each("desk", "desk 1", "desk 1 2 3", "desk 1, 2", "desk 1,2", "desk 1 2.5", "desk a b")
+  expect refusal(four_walls + desk)
+    == "line 5: expected the desk's x and y in whole centimeters, such as desk 250 400"
+}
+
+test "takes a desk up to the limit, and none beyond it" {
+  vast = "-10000000 -10000000\n10000000 -10000000\n0 10000000\ndesk "
+  expect parse(vast + "10000000 -10000000").desk == point(10_000_000, -10_000_000)
+  expect refusal(vast + each("10000001 0", "0 -10000001", "99999999999999999999 0"))
+    == "line 4: the desk can't be beyond 10,000,000 cm"
+}
+
+test "whatever follows the desk is refused by its own line" {
+  more = each("5 5", "pillar\n1 1\n9 1\n1 9", "box 1 1 9 9", "desk 50 50", "desk 7 7", "chair")
+  expect refusal("{four_walls}desk 50 50\n\n{more}")
+    == "line 7: no corner, pillar or second desk can follow the desk at line 5"
+  expect refusal("desk 50 50\n" + four_walls)
+    == "line 2: no corner, pillar or second desk can follow the desk at line 1"
+}
+
+test "a misplaced desk is refused by its line, with that of the pillar that it's in" {
+  start = four_walls + "box 1 1 9 9\nbox 20 20 50 50\n\n"
+  expect refusal(start + "desk 601 0") == "line 8: the desk is outside the room"
+  expect refusal(start + "desk 21 21") == "line 8: the desk is inside the pillar at line 6"
 }
