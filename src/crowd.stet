@@ -55,13 +55,13 @@ pub fn Crowd.all_who_see(self, patches: [Patch]) -> List<Point> {
   eyes
 }
 
-// A person's duty is the floor that nobody else sees.
-pub fn Crowd.duty(self, mesh: Mesh, eye: Point) -> List<Patch> {
+// A person's duty is the floor that nobody else sees, not counting anyone who's `absent`.
+pub fn Crowd.duty(self, mesh: Mesh, eye: Point, absent: Point? = none) -> List<Patch> {
   var duty = List<Patch>()
   for glimpse in @view(eye).glimpses {
     var unseen: List<Cell> = [glimpse.floor(mesh)]
     for watcher, wedges in @watchers[glimpse.triangle] {
-      if watcher == eye { continue }
+      if watcher == eye or watcher == absent { continue }
       for wedge in wedges { unseen = subtract(unseen, wedge) }
       if unseen.is_empty() { break }
     }

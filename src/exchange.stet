@@ -2,7 +2,7 @@
 // A post at the desk is never moved or dropped.
 import random
 import ./cells { total_area }
-import ./crowd { Crowd }
+import ./crowd { Crowd, Patch }
 import ./mesh { Mesh }
 import ./plane { Point }
 import ./sight
@@ -47,7 +47,7 @@ fn Exchanger.relieve(edit self, mesh: Mesh, edit posts: Crowd, post: Point) {
   duty = posts.duty(mesh, post)
   if duty.is_empty() { return posts.remove(post) }
 
-  stand_ins = @bench.all_who_see(duty)
+  stand_ins = @stand_ins(mesh, posts, post, duty)
   doubles = stand_ins.filter(eye => {
     @relieves.get(eye) is some(other) and other != post and posts.views.has(other)
   })
@@ -67,8 +67,21 @@ fn Exchanger.widen_view(self, mesh: Mesh, edit posts: Crowd, post: Point) {
   duty = posts.duty(mesh, post)
   if duty.is_empty() { return posts.remove(post) }
 
-  widest = @bench.all_who_see(duty).max_by(eye => total_area(@bench.view(eye).fan))
+  widest = @stand_ins(mesh, posts, post, duty).max_by(eye => total_area(@bench.view(eye).fan))
   @move(edit posts, post, widest else panic("a post sees its own duty"))
+}
+
+// Returns the points that see all of a post's duty. If some of them would leave the desk a duty of
+// its own, it returns only those, so a desk that's needed stays needed.
+fn Exchanger.stand_ins(self, mesh: Mesh, posts: Crowd, post: Point, duty: [Patch]) -> List<Point> {
+  able = @bench.all_who_see(duty)
+  desk = mesh.room.desk else return able
+  desk_duty = posts.duty(mesh, desk, absent: post)
+  if desk_duty.is_empty() { return able }
+
+  rivals = Set.of(@bench.all_who_see(desk_duty))
+  partners = able.filter(eye => not rivals.has(eye))
+  if partners.is_empty() { able } else { partners }
 }
 
 fn Exchanger.move(self, edit posts: Crowd, from: Point, to: Point) {

@@ -1,6 +1,6 @@
 import ./audit
 import ./plane { point }
-import ./samples { Layout, ell, room_of }
+import ./samples { Layout, Shop, ell, room_of }
 import ./tiling { Tiling }
 
 fn exchange_posts(mesh: Mesh, edit posts: Crowd) {
@@ -47,4 +47,23 @@ test "exchanges keep the floor seen, add no post and leave none spare" (layout: 
   expect audit.are_true_views(Tiling(mesh), posts.views.values())
   expect audit.sees_whole_floor(Tiling(mesh), posts.views.values())
   expect posts.views.all((post, _) => not posts.duty(mesh, post).is_empty())
+}
+
+test "a post that sees everything moves to where it leaves the desk some floor" {
+  desk = point(600, 0)
+  mesh = Mesh(ell().with_desk(desk))
+  var posts = Crowd(mesh, [desk, point(0, 0)])
+  expect posts.is_spare(mesh, desk)
+  exchange_posts(mesh, edit posts)
+  expect posts.views.size == 2 and not posts.is_spare(mesh, desk)
+}
+
+test "exchanges never make a desk spare that was needed" (shop: Shop) {
+  mesh = Mesh(shop.room())
+  desk = mesh.room.desk else panic("a shop has a desk")
+  var posts = Crowd(mesh, mesh.corners + [desk])
+  posts.drop_spares(mesh)
+  was_spare = posts.is_spare(mesh, desk)
+  exchange_posts(mesh, edit posts)
+  expect was_spare or not posts.is_spare(mesh, desk)
 }
