@@ -23,6 +23,12 @@ test "a desk takes the place of a post whose floor it sees" {
   expect plan.posts[1].view.eye == point(351, 400) and plan.is_minimum()
 }
 
+test "a post just short of seeing everything is found, so that the desk is needed" {
+  room = room_of([(-1000, -1000), (104, 270), (1000, -1000), (-19, 585), (817, 995), (0, 1000)])
+  plan = Plan(room.with_desk(point(1000, -1000)))
+  expect plan.has_desk_post() and plan.posts.size == 2
+}
+
 fn check_by_model(room: Room, plan: Plan) {
   eyes = plan.posts.map(post => post.view.eye)
   expect eyes.all(eye => model.is_in_room(room, probe_at(eye)))

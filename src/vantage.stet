@@ -1,7 +1,7 @@
 // Lists the points that a post may be exchanged for. Any list would be safe, since each exchange is
 // checked exactly, but a good one leads to fewer posts.
 import random
-import ./cells { HalfPlane, left_of }
+import ./cells { Cell, HalfPlane, left_of, subtract }
 import ./mesh { Mesh }
 import ./plane { Point }
 import ./sight
@@ -18,16 +18,28 @@ pub fn vantage_points(mesh: Mesh) -> List<Point> {
   for triangle in 0..outlooks.size {
     for _ in 0..tries_per_triangle {
       rng.shuffle(edit outlooks[triangle])
-      var overlap = cells.triangle(mesh.points(triangle))
-      for outlook in outlooks[triangle] {
-        if overlap.intersect(outlook) is some(smaller) { overlap = smaller }
-      }
+      floor = cells.triangle(mesh.points(triangle))
+      points.extend(overlap(floor, outlooks[triangle]).whole_points())
 
-      points.extend(overlap.whole_points())
+      // The best points may leave a desk nothing of its own, so add some that miss one outlook.
+      if mesh.room.desk is not none and outlooks[triangle].first() is some(missed) {
+        for rest in subtract([floor], missed) {
+          points.extend(overlap(rest, outlooks[triangle]).whole_points())
+        }
+      }
     }
   }
 
   points.keys()
+}
+
+// Narrows the floor to each outlook in turn, skipping those that would leave none of it.
+fn overlap(take floor: Cell, outlooks: [Outlook]) -> Cell {
+  for outlook in outlooks {
+    if floor.intersect(outlook) is some(smaller) { floor = smaller }
+  }
+
+  floor
 }
 
 // Returns a list for each triangle, without the outlooks that hold all of it.
