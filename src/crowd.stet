@@ -2,7 +2,7 @@
 import ./cells { Cell, HalfPlane, subtract }
 import ./mesh { Mesh }
 import ./plane { Point }
-import ./sight { View }
+import ./sight { Glimpse, View }
 
 pub type Crowd {
   pub readonly views: Map<Point, View>,
@@ -41,35 +41,37 @@ pub fn Crowd.view(self, eye: Point) -> read View {
   @views.get(eye) else panic("nobody stands at {eye}")
 }
 
-// Returns the people who each see all of the patches, of which there has to be at least one.
-// There's a shadow between any two of a person's wedges, so a patch has to be within just one.
-pub fn Crowd.all_who_see(self, patches: [Patch]) -> List<Point> {
-  var eyes = @watchers[patches[0].triangle].keys()
-  for patch in patches {
-    eyes.retain(
-      eye => @watchers[patch.triangle].get(eye) is some(wedges)
-        and wedges.any(wedge => patch.cell.is_within(wedge))
-    )
-  }
+pub fn Crowd.all_who_glimpse(self, triangle: Int) -> List<Point> { @watchers[triangle].keys() }
 
+// Returns the people who each see all of the patches, of which there has to be at least one.
+pub fn Crowd.all_who_see(self, patches: [Patch]) -> List<Point> {
+  var eyes = @all_who_glimpse(patches[0].triangle)
+  for patch in patches { eyes.retain(eye => @sees_all(eye, patch)) }
   eyes
 }
 
-// A person's duty is the floor that nobody else sees, not counting anyone who's `absent`.
-pub fn Crowd.duty(self, mesh: Mesh, eye: Point, absent: Point? = none) -> List<Patch> {
-  var duty = List<Patch>()
-  for glimpse in @view(eye).glimpses {
-    var unseen: List<Cell> = [glimpse.floor(mesh)]
-    for watcher, wedges in @watchers[glimpse.triangle] {
-      if watcher == eye or watcher == absent { continue }
-      for wedge in wedges { unseen = subtract(unseen, wedge) }
-      if unseen.is_empty() { break }
-    }
+// There's a shadow between any two of a person's wedges, so a patch has to be within just one.
+pub fn Crowd.sees_all(self, eye: Point, patch: Patch) -> Bool {
+  @watchers[patch.triangle].get(eye) is some(wedges)
+    and wedges.any(wedge => patch.cell.is_within(wedge))
+}
 
-    for cell in take unseen { duty.push(Patch { triangle: glimpse.triangle, cell }) }
+// A person's duty is the floor that nobody else sees.
+pub fn Crowd.duty(self, mesh: Mesh, eye: Point) -> List<Patch> {
+  @view(eye).glimpses.flat_map(glimpse => @unseen_without([eye], mesh, glimpse))
+}
+
+// Returns the part of a glimpse that goes unseen while these people are away.
+pub fn Crowd.unseen_without(self, away: [Point], mesh: Mesh, glimpse: Glimpse) -> List<Patch> {
+  var unseen: List<Cell> = [glimpse.floor(mesh)], patches = List<Patch>()
+  for watcher, wedges in @watchers[glimpse.triangle] {
+    if away.has(watcher) { continue }
+    for wedge in wedges { unseen = subtract(unseen, wedge) }
+    if unseen.is_empty() { break }
   }
 
-  duty
+  for cell in take unseen { patches.push(Patch { triangle: glimpse.triangle, cell }) }
+  patches
 }
 
 pub fn Crowd.is_spare(self, mesh: Mesh, eye: Point) -> Bool { @duty(mesh, eye).is_empty() }

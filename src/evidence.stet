@@ -31,6 +31,12 @@ pub fn lone_spot(walls: [Segment], others: [Point], duty: [Cell]) -> Spot {
   }
 }
 
+// Returns a spot near the cell's middle, or none if it's too thin to hold that.
+pub fn middle_spot(cell: Cell) -> Spot? {
+  spot = rounded_middle(cell, 1_000_000)
+  if cell.surrounds(spot) { spot } else { none }
+}
+
 fn rounded_middle(cell: Cell, steps_per_centimeter: Int) -> Spot {
   middle = cell.middle()
   scale = F64(steps_per_centimeter)

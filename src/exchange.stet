@@ -1,12 +1,13 @@
 // Exchanges posts for other points, in search of fewer. The whole floor stays seen at every step.
 // A post at the desk is never moved or dropped.
 import random
-import ./cells { total_area }
+import ./cells { Spot, total_area }
 import ./crowd { Crowd, Patch }
+import ./evidence
 import ./mesh { Mesh }
 import ./plane { Point }
 import ./sight
-import ./vantage { vantage_points }
+import ./vantage { shadow_points, vantage_points }
 
 pub type Exchanger {
   bench: Crowd,  // everywhere that a post may go
@@ -35,6 +36,40 @@ pub fn Exchanger.finish(self, mesh: Mesh, edit posts: Crowd) {
   if posts.views.size == 1 { return }  // It sees everything already.
   for post in movable_posts(mesh, posts) { @widen_view(mesh, edit posts, post) }
   posts.drop_spares(mesh)
+}
+
+// Gives the desk some floor of its own, however many posts that takes: the floor right beside it,
+// or else around another spot in its view. If none of those works, the posts stay as they are.
+pub fn Exchanger.make_way(edit self, mesh: Mesh, edit posts: Crowd, desk: Point) {
+  hideouts = shadow_points(mesh, posts.view(desk))
+  for view in take sight.shortlist(mesh, hideouts, prefer: :widest) { @bench.add(view) }
+
+  middles =
+    posts.view(desk).glimpses.filter_map(glimpse => evidence.middle_spot(glimpse.floor(mesh)))
+  spots: List<Spot> = [Spot { x: desk.x, y: desk.y, w: 1 }] + middles
+  for spot in spots {
+    if @hide_from(mesh, copy posts, spot) is some(hidden) {
+      posts = hidden
+      return posts.drop_spares(mesh)
+    }
+  }
+}
+
+// Exchanges each movable post that sees the spot for some that don't, if there are such points.
+fn Exchanger.hide_from(self, mesh: Mesh, take posts: Crowd, spot: Spot) -> Crowd? {
+  hidden = Set.of(@bench.views.keys().filter(eye => not @bench.view(eye).takes_in(spot)))
+  for post in movable_posts(mesh, posts).filter(post => not hidden.has(post)) {
+    while posts.duty(mesh, post).max_by(patch => patch.cell.area()) is some(patch) {
+      // If nobody sees the whole patch, several may see it between them.
+      choices = @bench.all_who_see([patch]) + @bench.all_who_glimpse(patch.triangle)
+      helper = try choices.first_where(eye => hidden.has(eye) and not posts.views.has(eye))
+      posts.add(@bench.view(helper))
+    }
+
+    posts.remove(post)
+  }
+
+  posts
 }
 
 fn movable_posts(mesh: Mesh, posts: Crowd) -> List<Point> {
@@ -76,12 +111,19 @@ fn Exchanger.widen_view(self, mesh: Mesh, edit posts: Crowd, post: Point) {
 fn Exchanger.stand_ins(self, mesh: Mesh, posts: Crowd, post: Point, duty: [Patch]) -> List<Point> {
   able = @bench.all_who_see(duty)
   desk = mesh.room.desk else return able
-  desk_duty = posts.duty(mesh, desk, absent: post)
-  if desk_duty.is_empty() { return able }
+  var usurpers = Set.of(able)
+  for glimpse in posts.view(desk).glimpses {
+    if usurpers.is_empty() { break }
 
-  rivals = Set.of(@bench.all_who_see(desk_duty))
-  partners = able.filter(eye => not rivals.has(eye))
-  if partners.is_empty() { able } else { partners }
+    // This only saves time, since no part of a glimpse can rule out a point that sees all of it.
+    whole = Patch { triangle: glimpse.triangle, cell: glimpse.floor(mesh) }
+    if usurpers.all(eye => @bench.sees_all(eye, whole)) { continue }
+    for patch in posts.unseen_without([desk, post], mesh, glimpse) {
+      usurpers.retain(eye => @bench.sees_all(eye, patch))
+    }
+  }
+
+  if usurpers.size == able.size { able } else { able.filter(eye => not usurpers.has(eye)) }
 }
 
 fn Exchanger.move(self, edit posts: Crowd, from: Point, to: Point) {

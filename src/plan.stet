@@ -88,10 +88,7 @@ pub fn Plan.new(take room: Room) -> Plan {
 
   crowd.drop_spares(mesh)
   count_after_drops = crowd.views.size
-  markers = close_gap(mesh, edit crowd)
-
-  // Nobody may be spare, even at the desk.
-  if mesh.room.desk is some(desk) and crowd.is_spare(mesh, desk) { crowd.remove(desk) }
+  markers = search(mesh, edit crowd)
 
   posts = list_posts(mesh, crowd)
   views = posts.map(post => post.view)
@@ -145,10 +142,25 @@ pub proof fn posts_watch_floor(plan: Plan) {
   claim watch_floor(walls_in(plan.mesh.room), plan.posts.map(post => place_of(post.view.eye)))
 }
 
+// Improves the posts, and returns the markers' views.
+fn search(mesh: Mesh, edit posts: Crowd) -> List<View> {
+  var exchanger = Exchanger(mesh, posts), packing = Packing(mesh)
+  close_gap(mesh, edit posts, edit exchanger, edit packing)
+  if mesh.room.desk is some(desk) and posts.is_spare(mesh, desk) {
+    exchanger.make_way(mesh, edit posts, desk)
+    close_gap(mesh, edit posts, edit exchanger, edit packing)
+
+    // Nobody may be spare, even at the desk.
+    if posts.is_spare(mesh, desk) { posts.remove(desk) }
+  }
+
+  packing.markers()
+}
+
 // Looks for fewer posts and for more markers in turn, until their numbers meet or neither search
-// gets any further. Returns the markers' views.
-fn close_gap(mesh: Mesh, edit posts: Crowd) -> List<View> {
-  var exchanger = Exchanger(mesh, posts), packing = Packing(mesh), idle_rounds = 0
+// gets any further.
+fn close_gap(mesh: Mesh, edit posts: Crowd, edit exchanger: Exchanger, edit packing: Packing) {
+  var idle_rounds = 0
   while posts.views.size > packing.count() and idle_rounds < patience {
     gap = posts.views.size - packing.count()
     exchanger.run_round(mesh, edit posts)
@@ -157,7 +169,6 @@ fn close_gap(mesh: Mesh, edit posts: Crowd) -> List<View> {
   }
 
   exchanger.finish(mesh, edit posts)
-  packing.markers()
 }
 
 fn list_posts(mesh: Mesh, crowd: Crowd) -> List<Post> {

@@ -10,9 +10,10 @@ test "by the model, posts are in the room, see all of it, and are each needed" (
   check_by_model(room, plan)
 }
 
-test "so are the posts of a room with a desk" (shop: Shop) {
+test "so are the posts of a room with a desk, and one of them is there" (shop: Shop) {
   room = shop.room()
   plan = Plan(room)
+  expect plan.posts.count(post => post.view.eye == room.desk) == 1
   expect plan.posts.all(post => post.is_at_desk == (post.view.eye == room.desk))
   check_by_model(room, plan)
 }
@@ -27,6 +28,29 @@ test "a post just short of seeing everything is found, so that the desk is neede
   room = room_of([(-1000, -1000), (104, 270), (1000, -1000), (-19, 585), (817, 995), (0, 1000)])
   plan = Plan(room.with_desk(point(1000, -1000)))
   expect plan.has_desk_post() and plan.posts.size == 2
+}
+
+test "a desk isn't left spare, even if that takes another post" {
+  // The desk sees into neither tip, and whoever sees into both sees the whole room.
+  room = room_of([(-1200, -1200), (-400, -700), (1200, -1200), (900, -1000), (0, 1200)])
+  expect Plan(room).posts.size == 1
+  plan = Plan(room.with_desk(point(600, -300)))
+  expect plan.has_desk_post() and plan.posts.size == 3 and not plan.is_minimum()
+  check_by_model(room, plan)
+}
+
+test "several posts make way at once for a desk that each of them makes spare" {
+  plan = Plan(comb(6).with_desk(point(800, 50)))
+  expect plan.has_desk_post() and plan.posts.size == 7
+}
+
+test "a desk's own floor needn't be right beside it" {
+  cramped = room.parse(
+    "-1 -1\n0 -4\n0 -2\n4 -2\n3 5\npillar\n3 3\n2 2\n2 3\npillar\n3 0\n2 0\n2 1\ndesk 1 1"
+  )
+  plan = Plan(cramped)
+  expect plan.has_desk_post()
+  check_by_model(cramped, plan)
 }
 
 fn check_by_model(room: Room, plan: Plan) {

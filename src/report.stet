@@ -12,7 +12,7 @@ pub fn report(plan: Plan, has_maps: Bool) -> Text {
 
     """
   if plan.mesh.room.desk is not none and not plan.has_desk_post() {
-    text.add("The desk's post was dropped too, since it was spare in every plan that was found.\n")
+    text.add("The desk gets no post, since one there was spare in every plan that was found.\n")
   }
 
   if has_maps { text.add("\n{legend(plan.mesh.room)}\n") }

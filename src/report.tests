@@ -1,5 +1,6 @@
 import ./drawing { drawing }
 import ./plane { point }
+import ./room { parse }
 import ./samples { Layout, Shop, arcade, comb, ell, pinwheel }
 
 test "a count that matches the lower bound is called the minimum" {
@@ -91,11 +92,25 @@ test "a post that's said to be at the desk is there, and is counted" (shop: Shop
     )
   }
 
-  has_post = plan.posts.any(post => post.view.eye == desk)
-  expect text.contains("from {posts_text(plan.posts.size)}, counting the desk, ") == has_post
-  expect text.contains("The desk's post was dropped") == not has_post
+  expect text.contains("from {posts_text(plan.posts.size)}, counting the desk, ")
+  expect not text.contains("The desk gets no post")
   expect text.contains("minimum") == (plan.posts.size == plan.markers.size)
   expect text.lines()[..2] == report(Plan(shop.layout.room()), has_maps: false).lines()[..2]
+}
+
+test "if the search can't make the desk needed, it gets no post, and the report says so" {
+  // This room has so few whole centimeters that there's hardly anywhere else to stand.
+  plan = Plan(
+    parse(
+      "3 -2\n-2 3\n-5 -5\n5 -5\n1 5\n0 5\n"
+        + "pillar\n-1 -3\n-2 -3\n-2 -2\npillar\n-2 1\n-2 2\n-3 0\ndesk -1 -1"
+    )
+  )
+  text = report(plan, has_maps: false)
+  expect text.lines()[4]
+    == "The desk gets no post, since one there was spare in every plan that was found."
+  expect text.count("\nPost ") == 2 and not text.contains("is at the desk")
+  expect not verdict(plan).contains("desk") and not drawing(plan).contains("desk")
 }
 
 test "nothing speaks of a desk if there's none" (layout: Layout) {

@@ -1,5 +1,5 @@
 // What a person sees from one point.
-import ./cells { Cell, HalfPlane, left_of }
+import ./cells { Cell, HalfPlane, Spot, left_of }
 import ./meaning { Place }
 import ./mesh { Mesh, triangle_has }
 import ./plane { Point, orientation }
@@ -18,6 +18,11 @@ pub data View {
 
 pub spec fn View.has(self, p: Place) -> Bool {
   any sector in @fan { sector.touches(p) }
+}
+
+// Whether the spot is in the view, or on its edge.
+pub fn View.takes_in(self, spot: Spot) -> Bool {
+  @fan.any(sector => sector.edges.all(edge => edge.side_of(spot) >= 0))
 }
 
 // The lines of sight between two corners, as they leave a triangle by one of its sides.

@@ -4,7 +4,7 @@ import random
 import ./cells { Cell, HalfPlane, left_of, subtract }
 import ./mesh { Mesh }
 import ./plane { Point }
-import ./sight
+import ./sight { Glimpse, View }
 
 const tries_per_triangle = 4
 
@@ -31,6 +31,18 @@ pub fn vantage_points(mesh: Mesh) -> List<Point> {
   }
 
   points.keys()
+}
+
+// Returns points in each piece of floor that the view leaves out, or on its edge.
+pub fn shadow_points(mesh: Mesh, view: View) -> List<Point> {
+  var shadows: List<List<Cell>> =
+    List.filled_by(mesh.triangles.size, i => [cells.triangle(mesh.points(i))])
+  for Glimpse { triangle, wedge } in view.glimpses {
+    edit pieces = shadows[triangle]
+    pieces = subtract(pieces, wedge)
+  }
+
+  Set.of(shadows.flat_map(pieces => pieces.flat_map(piece => piece.whole_points()))).keys()
 }
 
 // Narrows the floor to each outlook in turn, skipping those that would leave none of it.
