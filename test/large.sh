@@ -52,3 +52,20 @@ tail -n 1 out | grep -q '^The whole floor is seen from '
 hall_with_boxes 10 10 | "$PROGRAM" --svg plan.svg > out
 head -n 1 out | grep -q '^The room has 40 corners, 100 pillars and '
 tail -n 1 out | grep -q '^The whole floor is seen from '
+
+# Takes a time limit in seconds, a layout and a desk.
+expect_desk() {
+  { cat "$2"; echo "desk $3 $4"; } | timeout "$1" "$PROGRAM" --svg plan.svg > out
+  grep -qF " is at the desk, ($3, $4), and sees " out
+  grep -qF " at the desk, ($3, $4)<" plan.svg
+  tail -n 1 out | grep -qF ', counting the desk, '
+}
+
+expect_desk 10 boxes.txt 10000000 0
+
+expect_desk 60 comb.txt -10000000 -10000000
+tail -n 1 out | grep -qF 'from 250 posts, counting the desk, and that is the minimum.'
+
+# A post in the middle of this hall would make the desk spare.
+expect_desk 60 hall.txt 1000000 0
+tail -n 1 out | grep -qF 'from 2 posts, counting the desk, with none to spare.'
