@@ -172,6 +172,8 @@ fn close_gap(mesh: Mesh, edit posts: Crowd, edit exchanger: Exchanger, edit pack
 }
 
 fn list_posts(mesh: Mesh, crowd: Crowd) -> List<Post> {
+  claim every post in result { post.is_at_desk == (mesh.room.desk == post.view.eye) }
+
   walls = mesh.room.walls()
   views = crowd.views.values().sorted_by(view => (view.eye.x, view.eye.y))
   eyes = views.map(view => view.eye)
