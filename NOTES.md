@@ -4,7 +4,8 @@
 - **May the desk's post be spare?** The ticket asks for a post at the desk, and doesn't lift rule 2.
   But the fewest posts that go with the desk may see the whole floor without it. Rule 2 is kept, so
   the other posts are placed to leave the desk some floor of its own, even if that takes more of
-  them. If the search finds no such plan, the desk gets no post, and the report says so.
+  them, as it did in about 3% of random layouts. If the search finds no such plan, the desk gets no
+  post, and the report says so. Letting the desk off rule 2 would save those extra posts.
 
 ## Rules that must always hold
 A pillar is also a free-standing display wall. It isn't floor, and its sides are walls.
@@ -49,7 +50,7 @@ A pillar is also a free-standing display wall. It isn't floor, and its sides are
   it still sees all that nobody else does. The desk's post stays put, and keeps some floor of its
   own.
 - The count that three-coloring gave is of corners alone. A line of its own then adds the desk, and
-  the counts after dropping and exchanging include its post.
+  the counts after dropping and exchanging include its post. Exchanging may then raise the count.
 - A post's spot is printed exactly: in whole centimeters if that's found, else with up to six
   decimals, and else as fractions. An area never reads as 0, but as "less than 1 cm²".
 - A terminal map always shows its `@` and its `X`. If they fall on the same character, `X` goes on

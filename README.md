@@ -78,7 +78,8 @@ examples/show.txt:
     695 160
 
 - A line `pillar` starts one of any shape. Its corners follow, written like the room's, until the
-  next `pillar` or `box`. A round column has to be drawn with corners, say as an octagon around it.
+  next `pillar`, `box` or `desk`. A round column has to be drawn with corners, say as an octagon
+  around it.
 - A line `box X1 Y1 X2 Y2` is a whole rectangular one, square to the axes. It gives any two opposite
   corners, separated by blanks.
 
@@ -116,6 +117,57 @@ A room of 40 corners takes under a second with 20 boxes, about 5 seconds with 10
 and 1 GB with 400. Where many pillars stand in the open, the lower bound is often well below the
 count.
 
+## A sales desk
+
+A layout may end with one line `desk X Y`, which says where the person at the desk sits. That may be
+on the floor, or right against a wall or a pillar. The desk takes up no floor and blocks no sight.
+This is examples/shop.txt:
+
+    # A U-shaped room, with a sales desk.
+    0 0
+    900 0
+    900 600
+    700 600
+    700 200
+    200 200
+    200 600
+    0 600
+
+    desk 140 60  # by the door
+
+The plan has a post exactly there, and the others are chosen to go with it.
+`tmp/main examples/shop.txt --no-maps` prints this:
+
+    The room has 8 corners and 34.00 m² of floor.
+    Cutting it into triangles and three-coloring the corners gave 2 posts.
+    Adding the desk made 3.
+    Dropping spare posts left 2, and exchanging posts left 2.
+
+    Post 1 is at the desk, (140, 60), and sees 26.50 m².
+      During its break 7.20 m² goes unseen, including the spot (133, 467).
+
+    Post 2 is at (700, 0), and sees 26.80 m².
+      During its break 7.50 m² goes unseen, including the spot (767, 467).
+
+    Lower bound: 2, since nobody can see two of these markers from anywhere:
+      Marker 1 is at (200, 600).
+      Marker 2 is at (700, 600).
+
+    The whole floor is seen from 2 posts, counting the desk, and that is the minimum.
+
+**The desk's post is never spare either.** The other posts are placed so that some floor is seen
+only from the desk. Where the best of them would see everything without it, that can take more
+people than staffing the desk on top of a plan that has no `desk` line, so compare the two with
+`--brief`. The lower bound is still for people who stand anywhere, so a plan in which the desk costs
+a post isn't called the minimum.
+
+If the search finds no plan that needs the desk, the desk gets no post. The full report says so, and
+the last line leaves out "counting the desk". In trials, that only happened in rooms that were a few
+centimeters across.
+
+A desk can make the search a few times slower, and 25 times in the worst case that was tried: half a
+minute for a corridor with 250 bays.
+
 ## What's proved
 
 The claims are in src/outline.stet, src/room.stet and src/plan.stet, and their terms for walls,
@@ -128,6 +180,9 @@ or the other.
 **Those outlines are accepted as a layout just if** no two of them share any point, and each
 pillar's corners are all inside the room and outside every other pillar.
 
+**A desk is accepted just if** it's inside the room's outline or on it, and outside each pillar or
+on its sides. The room then has that same desk, and the same outline and pillars.
+
 The search for a plan isn't proved. Its answer is checked on every run, in exact arithmetic, and the
 program stops with a panic and prints no plan if that check fails. It's proved that any plan which
 passes is for the room that was given, and has these properties:
@@ -136,7 +191,9 @@ passes is for the room that was given, and has these properties:
 - **The whole floor is seen.** For every point of it, at any fraction of a centimeter, there's a
   post whose line to it no wall cuts across.
 - **Nobody is spare.** Each post's spot is on the floor, and a wall cuts across every other post's
-  line to it.
+  line to it. That goes for the desk's post too.
+- **A post is marked as the desk's just if it's exactly where the desk is.** That there is such a
+  post is only tested.
 - **The lower bound holds.** Any people who see the whole floor, in that same sense, are at least as
   many as the markers, wherever they stand. So a plan with as many markers as posts can't be beaten.
 - **Every post and every marker is in the room,** on the floor or on a wall. None is inside a
@@ -154,14 +211,16 @@ Where these stop:
   corners, which are the points on whole centimeters within the limit of 100 km. That leaves out the
   walls and the edges of shadows, and every point with only a few decimals. But it's proved that any
   piece of a view or a break, however thin, has points that aren't left out.
-- The proofs start at the lists of corners and end at the plan. Reading the text, which turns a box
-  into four corners, and writing the report, the maps and the pictures, are only tested.
+- The proofs start at the lists of corners and the desk's point, and end at the plan. Reading the
+  text, which turns a box into four corners, and writing the report, the maps and the pictures, are
+  only tested.
 
 ## What's only tested
 
-- That the search always finds a plan that passes the check, that its colors are right, and that it
-  ends with no more posts than a third of the corners, counting the pillars' corners and two more
-  for each pillar.
+- That the search always finds a plan that passes the check, that its colors are right, and that
+  without a desk it ends with no more posts than a third of the corners, counting the pillars'
+  corners and two more for each pillar.
+- That the desk gets a post, and that the report and the pictures name the desk for that post alone.
 - Reading a layout's text, the words and line numbers of a refusal, and that `--svg` leaves outlines
   alone.
 - That the report and the pictures give the plan's own counts, posts, spots and markers, and say

@@ -249,3 +249,13 @@ test "rooms with a desk get their minimum" with scenarios {
       == brief_with_desk("8 corners and 34.00 m²", "2 posts")
   })
 }
+
+const shop: [u8] = embed "../examples/shop.txt"
+
+// README.md shows this.
+test "the example with a desk gets its minimum" with scenarios {
+  with_tool(() => {
+    expect run_command("--brief", input: shop)
+      == brief_with_desk("8 corners and 34.00 m²", "2 posts")
+  })
+}
