@@ -190,12 +190,12 @@ passes is for the room that was given, and has these properties:
 - **The floor** is just what's inside the room's outline and inside no pillar.
 - **The whole floor is seen.** For every point of it, at any fraction of a centimeter, there's a
   post whose line to it no wall cuts across.
-- **Nobody is spare.** Each post's spot is on the floor, and a wall cuts across every other post's
-  line to it. That goes for the desk's post too.
-- **A post is marked as the desk's just if it's exactly where the desk is.** That there is such a
-  post is only tested.
-- **The lower bound holds.** Any people who see the whole floor, in that same sense, are at least as
-  many as the markers, wherever they stand. So a plan with as many markers as posts can't be beaten.
+- **Nobody is spare.** Each post, even the desk's, has a spot on the floor that it sees and no other
+  post does. The floor that only it sees may be less than 1 cm².
+- **A post is marked as the desk's just if it's exactly where the desk is.** A plan can pass with no
+  post there, as "A sales desk" explains.
+- **The lower bound holds.** Seeing the whole floor takes at least as many people as there are
+  markers, wherever they stand. So a plan with as many markers as posts can't be beaten.
 - **Every post and every marker is in the room,** on the floor or on a wall. None is inside a
   pillar.
 - **A view is exact.** It's all of the floor that's seen from its post or marker, and nothing else.
@@ -205,12 +205,14 @@ passes is for the room that was given, and has these properties:
 
 Where these stop:
 
-- A point, and a place where someone might stand, has coordinates that are fractions of any size.
-  Irrational ones aren't covered.
-- That views and breaks are exact isn't claimed for a point that's exactly in line with two possible
-  corners, which are the points on whole centimeters within the limit of 100 km. That leaves out the
-  walls and the edges of shadows, and every point with only a few decimals. But it's proved that any
-  piece of a view or a break, however thin, has points that aren't left out.
+- If there are fewer markers than posts, nothing is proved about how close the count is to the
+  fewest. A plan in which nobody is spare may still have many more posts than the best one.
+- The proofs cover every point whose coordinates are fractions, however fine, but not irrational
+  ones.
+- Views and breaks are proved exact apart from some lines, which have no area: those through any two
+  points on whole centimeters within the 100 km limit. Walls, the edges of shadows and all points
+  with only a few decimals are on such lines. It's proved that no piece of a view or a break,
+  however thin, lies wholly on them.
 - The proofs start at the lists of corners and the desk's point, and end at the plan. Reading the
   text, which turns a box into four corners, and writing the report, the maps and the pictures, are
   only tested.
@@ -220,9 +222,10 @@ Where these stop:
 - That the search always finds a plan that passes the check, that its colors are right, and that
   without a desk it ends with no more posts than a third of the corners, counting the pillars'
   corners and two more for each pillar.
-- That the desk gets a post, and that the report and the pictures name the desk for that post alone.
+- That the desk gets a post, with the rare exceptions above, and that the report and the pictures
+  name the desk for that post alone.
 - Reading a layout's text, the words and line numbers of a refusal, and that `--svg` leaves outlines
-  alone.
+  alone. REVIEWS.md has a case in which it doesn't.
 - That the report and the pictures give the plan's own counts, posts, spots and markers, and say
   "minimum" only when there are as many markers as posts.
 - That nobody sees two markers at once. What's proved is the bound itself, and that the markers'
