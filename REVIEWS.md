@@ -75,3 +75,72 @@ README.md or NOTES.md allows each of these, but they could hurt.
    src/report.tests.
 4. **`--svg` replaces measurements that it can't read as an outline,** such as a good layout that
    was saved as UTF-16.
+
+## 2027-01-09, a second look at the same code (ba16467)
+
+One new bug, which is small, and more ways into bug 1. Bugs 1 and 2 above are still open. No plan,
+area or lower bound was wrong, and nothing panicked.
+
+**Tried:**
+- 56,000 random layouts without a desk, against the program from before desks (96a2d14). The report,
+  the maps and the SVG were the same, byte for byte. Each was also run with a desk, and listed in
+  another order. No lower bound from one of those runs was above the count from another.
+- On 5,900 layouts, a separate exact script worked out the areas of the floor, each view and each
+  break, and compared the report and the SVG's yellow and red shapes with them. It also checked that
+  no two markers' views meet. The pictures weren't rendered.
+- 129,000 with many corners in line or 1 cm off it, rooms turned at an angle, and needle-thin rooms
+  up to 200 km long. 98,000 with a desk among tiny pillars and notches. The desk always got its post.
+- Rows of columns, slatted screens, rings, spirals and wavy walls, with and without a desk. The
+  slowest took 20 s, for a ring of 720 corners.
+- Odd bytes and line ends, a desk among the corners, closed streams, and `--svg` onto dangling and
+  looping links, descriptors, the report's own file, and a file that changes during the run.
+
+### Bug 3: `--svg` destroys a layout that's saved while the search runs
+
+    awk 'BEGIN { for (r = 1500; r > 500; r -= 500) { if (r < 1500) print "pillar"
+      for (i = 0; i < 200; i++) printf "%d %d\n", r * cos(i * 0.0314159), r * sin(i * 0.0314159)
+    } }' > ring.txt
+    tmp/main ring.txt --brief --svg new.txt &  # takes about 6 s, and new.txt doesn't exist yet
+    sleep 1; cp examples/shop.txt new.txt; wait
+
+- **Right answer:** exit with 2, and leave new.txt alone, as it does if the copy comes first.
+  README.md says that `--svg` "never replaces a file that holds a room's outline" (NOTES.md's rule
+  7).
+- **What it did:** exited with 0 and no warning, and new.txt holds the SVG.
+
+It takes a mix-up of names as well as the timing, so it's less likely than bug 1.
+
+### More on bug 1: it doesn't take a mistyped word
+
+`--svg` also replaces each of these, and exits with 0. Both start with a good outline, so the right
+answer is bug 1's.
+
+    # The room is closed by its first corner, and then the line `pillar` is forgotten.
+    printf '0 0\n600 0\n600 400\n0 400\n0 0\n\n280 180\n320 180\n320 220\n' > shop.txt
+    # There's a no-break space after `desk`, as in pasted text.
+    printf '0 0\n600 0\n600 400\n0 400\ndesk\302\240300 0\n' > shop.txt
+
+### For the owner to decide
+
+These go on from the four above. The report doesn't call any of the high counts the minimum.
+
+5. **Finely drawn round columns can take nearly three times the volunteers that are needed.** This
+   hall of 30 m by 24 m has 20 columns, each drawn with 32 corners:
+
+       { printf '3000 0\n3000 2400\n0 2400\n0 0\n'
+         awk 'BEGIN { for (c = 0; c < 20; c++) { print "pillar"; for (i = 0; i < 32; i++)
+           printf "%.0f %.0f\n", 500 + c % 5 * 500 + 30 * cos(i * 6.283185 / 32),
+             450 + int(c / 5) * 500 + 30 * sin(i * 6.283185 / 32) } }'; } | tmp/main --brief
+
+   It gets 22 posts. Listed from the hall's other corners it gets 11 or 14, and from (0, 0) with
+   `desk 100 0` it gets 8, so 8 are enough. With octagons for columns it gets 5.
+6. **A long row of pillars can take four times as many.** A hall of 404 m by 6 m, with a 40 cm box
+   every 4 m down its middle, gets 71 posts. But 16 see it all, from the two long walls in turn, at
+   x = 0, 2800, 5600 and so on, and at the far end. With 60 boxes it gets 22, where 10 do.
+7. **The order of a layout's lines can change the count,** as it did in 3% of the random layouts.
+   README.md offers `--brief` "for comparing layouts", and doesn't warn of this. The room `0 0`,
+   `600 0`, `600 400`, `0 400` with `box 100 100 150 200` and `box 50 100 60 200` gets 3 posts. With
+   those two lines swapped it gets 2, the minimum.
+8. **Two slips lose something with no warning, and exit with 0.** `--svg out > out` loses the report.
+   And a lone CR doesn't end a comment (see NOTES.md), so in a file with mixed line ends, a `box`
+   after one is skipped, and the plan sees through it.
