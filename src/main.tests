@@ -224,6 +224,26 @@ test "nor one with a desk, even a bad one" with scenarios {
   })
 }
 
+test "nor one with a slip in it, nor notes of measurements" with scenarios {
+  (slip, notes) = (hall + "Desk 300 0\n", "north wall 600, east wall 400\n")
+  with_tool(() => {
+    write_file("hall.txt", hall)
+    write_file("shop.txt", slip)
+    expect_svg_refused(run_command("hall.txt --brief --svg shop.txt"))
+    expect read_file("shop.txt") == slip
+    reread = run_command("shop.txt")
+    expect reread.exit_code == 1 and reread.stdout == "" and reread.stderr.contains("line 5")
+
+    write_file("walls.txt", notes)
+    expect_svg_refused(run_command("--brief --svg walls.txt", input: hall))
+    expect read_file("walls.txt") == notes
+  })
+}
+
+fn expect_svg_refused(run: CommandResult) {
+  expect run.exit_code == 2 and run.stdout == "" and run.stderr.contains("--svg")
+}
+
 fn brief_with_desk(room: Str, posts: Str) -> CommandResult {
   CommandResult {
     stdout: "The room has {room} of floor.\n"
