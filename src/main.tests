@@ -240,6 +240,23 @@ test "nor one with a slip in it, nor notes of measurements" with scenarios {
   })
 }
 
+test "--svg replaces a file just if it's empty or begins with <svg" (rest: List<u8>)
+    with scenarios {
+  start = each("", "<svg", "<svg width='10' height='10'>\n</svg>\n", "<sv", "<SVG", " <svg", hall)
+  contents = concat([start, rest])
+  with_tool(() => {
+    write_file("plan.svg", contents)
+    run = run_command("--brief --svg plan.svg", input: hall)
+    if contents.is_empty() or contents.starts_with("<svg") {
+      expect run == run_command("--brief", input: hall)
+      expect read_file("plan.svg") is some(svg) and svg.contains("Post 1 at ")
+    } else {
+      expect_svg_refused(run)
+      expect scenarios.read_file_bytes("plan.svg") == contents
+    }
+  })
+}
+
 fn expect_svg_refused(run: CommandResult) {
   expect run.exit_code == 2 and run.stdout == "" and run.stderr.contains("--svg")
 }
