@@ -22,7 +22,7 @@ A pillar is also a free-standing display wall. It isn't floor, and its sides are
    each pillar have three corners or more, and never cross or touch themselves. Each pillar is
    inside the room and outside every other pillar, and touches neither a wall nor another pillar.
    A desk is on the floor, or right against a wall or a pillar.
-7. The pictures never replace a room's outline, with or without pillars or a desk.
+7. The pictures never replace a file unless it's empty or begins with `<svg`.
 8. A post that's said to be at the desk is exactly where the layout puts the desk.
 9. Layouts without a desk keep exactly the report and pictures that they had before desks came in.
 
@@ -57,5 +57,7 @@ A pillar is also a free-standing display wall. It isn't floor, and its sides are
   the next nearest. Either may cover another post's `o`.
 - A pillar that's too small or thin to fill gets a `%` in place of one character of its sides,
   unless posts and the spot cover them all. The legend explains `%` only if the room has pillars.
-- `--svg` replaces its file, unless that holds the outline of any room (exit code 2), or can't be
-  read to find out (3). An outline is protected even if what comes after it would be refused.
+- Nothing may come before that `<svg`, not even a blank, a byte-order mark or `<?xml`.
+- `--svg` exits with 3 if its file can't be read, and leaves it alone.
+- /dev/stdout, /dev/stderr, /dev/fd/1 and /dev/fd/2 count as devices for `--svg`, even if the stream
+  is redirected to a file. Any other link counts as the file that it leads to.

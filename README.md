@@ -47,7 +47,8 @@ The second command prints this:
   post of its own. If there are fewer markers than posts, the report gives both numbers and doesn't
   say "minimum". The plan may still be the best one.
 - **`--svg`** saves a sheet of pictures for a browser: the colored triangles, the plan, the markers'
-  views, and each volunteer's view and break. It never replaces a file that holds a room's outline.
+  views, and each volunteer's view and break. It replaces an ordinary file only if that's empty or
+  begins with `<svg`. For any other, it exits with 2, prints no plan and leaves the file alone.
 - **`--brief`** prints only the report's first and last lines, for comparing layouts. The plan is
   the same, and `--svg` still saves everything.
 
@@ -224,8 +225,8 @@ Where these stop:
   corners and two more for each pillar.
 - That the desk gets a post, with the rare exceptions above, and that the report and the pictures
   name the desk for that post alone.
-- Reading a layout's text, the words and line numbers of a refusal, and that `--svg` leaves outlines
-  alone. REVIEWS.md has a case in which it doesn't.
+- Reading a layout's text, the words and line numbers of a refusal, and which files `--svg` may
+  replace.
 - That the report and the pictures give the plan's own counts, posts, spots and markers, and say
   "minimum" only when there are as many markers as posts.
 - That nobody sees two markers at once. What's proved is the bound itself, and that the markers'

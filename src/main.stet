@@ -26,11 +26,18 @@ fn read_input(file: cli.File?) -> List<u8> {
   reader.read_all()
 }
 
-// This goes by what's in the file, since input from a pipe has no name to compare. Only a regular
-// file is read, because reading a named pipe or a terminal would wait.
-fn holds_outline(path: Path) -> Bool {
-  if io.stat(path)?.kind != :file { return false }
-  room.has_outline(io.read(path).utf8_lossy())
+const svg_start = "<svg"
+
+// Pictures that are sent to these are only added to the stream, even if that leads to a file.
+const output_streams: List<Text> = ["/dev/stdout", "/dev/stderr", "/dev/fd/1", "/dev/fd/2"]
+
+// Whether saving here would replace an ordinary file that's neither empty nor pictures. Nothing
+// else is read, because reading a named pipe or a terminal would wait.
+fn is_protected(path: Path) -> Bool {
+  if output_streams.has(path.display()) or io.stat(path)?.kind != :file { return false }
+  file = io.open(path)
+  if file.size() == 0 { return false }
+  not (file.read_exact(0, svg_start.size) is some(start) and start == svg_start.bytes)
 }
 
 fn write_plan(plan: Plan, options: Options) {
@@ -49,11 +56,11 @@ fn main() -> u8 {
   input = read_input(options.outline) catch e { return report_error(2, "{e}") }
   gallery = room.parse(input.utf8_lossy()) catch e { return report_error(1, "{e}") }
   if options.svg is some(svg) {
-    is_clash = holds_outline(svg.path()) catch e {
-      return report_error(3, "can't check --svg: {e}")
-    }
+    is_clash = is_protected(svg.path()) catch e { return report_error(3, "can't check --svg: {e}") }
 
-    if is_clash { return report_error(2, "--svg would overwrite an outline") }
+    if is_clash {
+      return report_error(2, "--svg only replaces a file that's empty or begins with {svg_start}")
+    }
   }
 
   write_plan(Plan(gallery), options) catch e { return report_error(3, "output was lost: {e}") }

@@ -48,6 +48,11 @@ const cooperative_report = """
 
   """
 
+const svg_refusal = CommandResult {
+  exit_code: 2,
+  stderr: "attendants: --svg only replaces a file that's empty or begins with <svg\n",
+}
+
 fn with_tool(scene: fn()) {
   scenarios.run(main, autostart: false, files: [("ell.txt", ell)], scene)
 }
@@ -84,8 +89,7 @@ test "--svg saves the pictures as well" with scenarios {
 
 test "--svg doesn't overwrite the outline" with scenarios {
   with_tool(() => {
-    expect run_command("ell.txt --svg ./ell.txt")
-      == CommandResult { exit_code: 2, stderr: "attendants: --svg would overwrite an outline\n" }
+    expect run_command("ell.txt --svg ./ell.txt") == svg_refusal
     expect read_file("ell.txt") == ell
   })
 }
@@ -97,7 +101,7 @@ test "--svg doesn't overwrite an outline that's given on standard input" with sc
   })
 }
 
-test "wherever the room comes from, --svg replaces any file but an outline" (sample: Sample)
+test "wherever the room comes from, --svg replaces pictures but no outline" (sample: Sample)
     with scenarios {
   outline = sample.room().outline.corners.map(p => "{p.x} {p.y}\n").join("")
   (source, input) = each(("room.txt", ""), ("ell.txt", ""), ("", outline[..]), ("", ell))
@@ -208,8 +212,7 @@ test "--svg doesn't overwrite an outline with pillars, even misplaced ones" with
   layout = hall + each("box 1 1 9 9", "pillar\n1 1\n9 1\n1 9", "box 0 0 9 9", "box 1 1", "pillar")
   with_tool(() => {
     write_file("layout.txt", layout)
-    expect run_command("ell.txt --svg layout.txt")
-      == CommandResult { exit_code: 2, stderr: "attendants: --svg would overwrite an outline\n" }
+    expect run_command("ell.txt --svg layout.txt") == svg_refusal
     expect read_file("layout.txt") == layout
   })
 }
@@ -218,8 +221,7 @@ test "nor one with a desk, even a bad one" with scenarios {
   layout = hall + each("desk 1 1", "box 1 1 9 9\ndesk 0 0", "desk -1 0", "desk", "desk 1 1\n5 5")
   with_tool(() => {
     write_file("layout.txt", layout)
-    expect run_command("ell.txt --svg layout.txt")
-      == CommandResult { exit_code: 2, stderr: "attendants: --svg would overwrite an outline\n" }
+    expect run_command("ell.txt --svg layout.txt") == svg_refusal
     expect read_file("layout.txt") == layout
   })
 }
@@ -229,13 +231,13 @@ test "nor one with a slip in it, nor notes of measurements" with scenarios {
   with_tool(() => {
     write_file("hall.txt", hall)
     write_file("shop.txt", slip)
-    expect_svg_refused(run_command("hall.txt --brief --svg shop.txt"))
+    expect run_command("hall.txt --brief --svg shop.txt") == svg_refusal
     expect read_file("shop.txt") == slip
     reread = run_command("shop.txt")
     expect reread.exit_code == 1 and reread.stdout == "" and reread.stderr.contains("line 5")
 
     write_file("walls.txt", notes)
-    expect_svg_refused(run_command("--brief --svg walls.txt", input: hall))
+    expect run_command("--brief --svg walls.txt", input: hall) == svg_refusal
     expect read_file("walls.txt") == notes
   })
 }
@@ -251,14 +253,10 @@ test "--svg replaces a file just if it's empty or begins with <svg" (rest: List<
       expect run == run_command("--brief", input: hall)
       expect read_file("plan.svg") is some(svg) and svg.contains("Post 1 at ")
     } else {
-      expect_svg_refused(run)
+      expect run == svg_refusal
       expect scenarios.read_file_bytes("plan.svg") == contents
     }
   })
-}
-
-fn expect_svg_refused(run: CommandResult) {
-  expect run.exit_code == 2 and run.stdout == "" and run.stderr.contains("--svg")
 }
 
 fn brief_with_desk(room: Str, posts: Str) -> CommandResult {

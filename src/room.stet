@@ -199,12 +199,6 @@ pub fn parse(text: Str) -> Room {
   }
 }
 
-// Whether the text starts with a room's outline, even if what comes after it would be refused.
-pub fn has_outline(text: Str) -> Bool {
-  _ = Outline(parse_corners(split_layout(text).0)) catch _ { return false }
-  true
-}
-
 data Line { number: Int, content: Str }
 
 // Returns the room's lines, the pillars', and those from the desk on. A `#` starts a comment.

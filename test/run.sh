@@ -20,8 +20,20 @@ for target in room.txt link.svg; do
   cmp room.txt measured.txt
 done
 
-# Looking for an outline there doesn't wait on a pipe.
+# Looking at what's there doesn't wait on a pipe.
 "$PROGRAM" room.txt --svg /dev/stdout | grep -cF '</svg>' > /dev/null
+mkfifo pipe
+timeout 20 cat pipe > piped.svg &
+timeout 20 "$PROGRAM" room.txt --svg pipe > out
+wait
+cmp piped.svg plan.svg
+
+# Adding pictures to a stream replaces nothing, whatever file it leads to.
+echo 'an earlier line' > log
+"$PROGRAM" room.txt --svg /dev/stdout >> log
+"$PROGRAM" room.txt --svg /dev/stderr > out 2>> log
+test "$(head -n 1 log)" = 'an earlier line'
+test "$(grep -cF '</svg>' log)" = 2
 
 code=0
 printf '0 0\n4 4\n4 0\n0 4\n' | "$PROGRAM" > out 2> err || code=$?
