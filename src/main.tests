@@ -1,4 +1,5 @@
 // These tests run the real main on a simulated machine.
+import sim
 import server/scenarios { CommandResult, read_file, run_command, write_file }
 import ./samples { Sample }
 
@@ -256,6 +257,21 @@ test "--svg replaces a file just if it's empty or begins with <svg" (rest: List<
       expect run == svg_refusal
       expect scenarios.read_file_bytes("plan.svg") == contents
     }
+  })
+}
+
+test "--svg doesn't overwrite a layout that's saved during the search" with scenarios {
+  with_tool(() => {
+    // The first file operation finds that there's no new.txt, and the second follows the search.
+    (run, _) = sim.pause_at_file_operation(
+      2,
+      1m,
+      () => run_command("--svg new.txt", input: hall),
+      _ => write_file("new.txt", ell),
+    )
+
+    expect run == svg_refusal
+    expect read_file("new.txt") == ell
   })
 }
 
