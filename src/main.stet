@@ -7,6 +7,17 @@ import ./plan { Plan }
 import ./report { brief_report, report }
 import ./room
 
+// Pictures are only saved where the latest look found nothing to protect, and all the slow work
+// comes before that look. No file is written in any other way.
+claim before io.save_or_print(out, _) {
+  out is some(path)
+    and last is_protected(path) returned false
+    and after Plan.new returned _ { is_protected called }
+    and after drawing returned _ { is_protected called }
+}
+
+claim never uses files except [files.read, io.save_or_print]
+
 // Chooses posts from which volunteers see the whole floor of a gallery.
 data Options {
   outline: cli.File?,  // corners as x y in cm, then any pillar, box or desk (default: stdin)
