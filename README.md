@@ -48,7 +48,8 @@ The second command prints this:
   say "minimum". The plan may still be the best one.
 - **`--svg`** saves a sheet of pictures for a browser: the colored triangles, the plan, the markers'
   views, and each volunteer's view and break. It replaces an ordinary file only if that's empty or
-  begins with `<svg`. For any other, it exits with 2, prints no plan and leaves the file alone.
+  begins with `<svg`. For any other, it exits with 2, prints no plan and leaves the file alone. It
+  looks before the search, and again when the pictures are ready to be saved.
 - **`--brief`** prints only the report's first and last lines, for comparing layouts. The plan is
   the same, and `--svg` still saves everything.
 

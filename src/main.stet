@@ -5,7 +5,7 @@ import system
 import ./drawing { drawing }
 import ./plan { Plan }
 import ./report { brief_report, report }
-import ./room
+import ./room { Room }
 
 // Pictures are only saved where the latest look found nothing to protect, and all the slow work
 // comes before that look. No file is written in any other way.
@@ -51,8 +51,19 @@ fn is_protected(path: Path) -> Bool {
   not (file.read_exact(0, svg_start.size) is some(start) and start == svg_start.bytes)
 }
 
-fn write_plan(plan: Plan, options: Options) {
-  if options.svg is some(svg) { io.save_or_print(svg.path(), add => add(drawing(plan))) }
+type SvgRefusal = protected | unreadable(io.Error)
+
+fn check_svg(path: Path) {
+  is_refused = is_protected(path) catch e { fail SvgRefusal.unreadable(e) }
+  if is_refused { fail SvgRefusal.protected }
+}
+
+fn write_plan(take gallery: Room, options: Options) {
+  // This only spares the wait for a refusal. The file may change during the search.
+  if options.svg is some(svg) { check_svg(svg.path()) }
+
+  plan = Plan(gallery)
+  if options.svg is some(svg) { save_pictures(svg.path(), drawing(plan)) }
   text = if options.brief {
     brief_report(plan)
   } else {
@@ -62,19 +73,23 @@ fn write_plan(plan: Plan, options: Options) {
   io.with_stdout(add => add(text))
 }
 
+fn save_pictures(path: Path, pictures: Str) {
+  check_svg(path)
+  io.save_or_print(path, add => add(pictures))
+}
+
 fn main() -> u8 {
   options = cli.read<Options>("attendants") catch e { return cli.report(e) }
   input = read_input(options.outline) catch e { return report_error(2, "{e}") }
   gallery = room.parse(input.utf8_lossy()) catch e { return report_error(1, "{e}") }
-  if options.svg is some(svg) {
-    is_clash = is_protected(svg.path()) catch e { return report_error(3, "can't check --svg: {e}") }
-
-    if is_clash {
-      return report_error(2, "--svg only replaces a file that's empty or begins with {svg_start}")
+  write_plan(gallery, options) catch e {
+    return match e {
+      SvgRefusal(:protected) =>
+        report_error(2, "--svg only replaces a file that's empty or begins with {svg_start}")
+      SvgRefusal(:unreadable(cause)) => report_error(3, "can't check --svg: {cause}")
+      io.Error(cause) => report_error(3, "output was lost: {cause}")
     }
   }
-
-  write_plan(Plan(gallery), options) catch e { return report_error(3, "output was lost: {e}") }
 
   0
 }
