@@ -182,6 +182,14 @@ test "rooms with pillars get their minimum" with scenarios {
   })
 }
 
+test "a hall with four bays gets its minimum" with scenarios {
+  bays = "0 0\n700 0\n700 1300\n600 1300\n600 1000\n500 1000\n500 1300\n400 1300\n"
+    + "400 1000\n300 1000\n300 1300\n200 1300\n200 1000\n100 1000\n100 1300\n0 1300\n"
+  with_tool(() => {
+    expect run_command("--brief", input: bays) == brief("16 corners and 82.00 m²", 3)
+  })
+}
+
 const show: [u8] = embed "../examples/show.txt"
 
 // README.md shows this.
