@@ -1,6 +1,6 @@
 import ./model { Probe, probe_at, probes }
 import ./plane { point }
-import ./samples { Layout, Shop, box_of, comb, hall, room_of }
+import ./samples { BayHall, Layout, Shop, box_of, comb, hall, room_of }
 
 test "by the model, posts are in the room, see all of it, and are each needed" (layout: Layout) {
   room = layout.room()
@@ -91,6 +91,18 @@ test "by the model, no post, spot or marker is inside a pillar" (layout: Layout)
       expect not model.encloses(pillar.corners, Probe { x, y, w })
     }
   }
+}
+
+// Posts along the far wall do that: one in front of each end bay, and others every 4 m.
+test "whichever way a hall faces, each post but one looks after two bays" (bay_hall: BayHall) {
+  expect Plan(bay_hall.room()).posts.size <= bay_hall.bays / 2 + 1
+}
+
+test "12 bays get no more than 7 posts, and 20 no more than 11" {
+  (bays, enough) = each((12, 7), (20, 11))
+  turn = each(0, 90, 180, 270)
+  room = BayHall { bays, turn, is_mirrored: false, first_corner: 0 }.room()
+  expect Plan(room).posts.size <= enough
 }
 
 test "even the smallest pillar takes a second post" {

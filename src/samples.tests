@@ -52,6 +52,33 @@ pub fn arcade(bays: Int) -> Room {
   room_of(south + south.reversed().map(((x, y)) => (x, 2000 - y)))
 }
 
+pub type BayCount = Int where 2 <= it <= 20
+pub type Degrees = Int where 0 <= it < 360
+
+// A recipe for a hall that's 10 m deep, with bays along one side and one at each end of it. They're
+// 1 m wide, 3 m deep and 1 m apart.
+pub data BayHall { bays: BayCount, turn: Degrees, is_mirrored: Bool, first_corner: u8 }
+
+pub fn BayHall.room(self) -> Room {
+  var corners: List<(Int, Int)> = [(0, 0), (@bays * 200 - 100, 0)]
+  for bay in reverse 0..@bays {
+    if bay < @bays - 1 { corners.push((bay * 200 + 100, 1000)) }
+    corners.extend([(bay * 200 + 100, 1300), (bay * 200, 1300)])
+    if bay > 0 { corners.push((bay * 200, 1000)) }
+  }
+
+  (sine, cosine) = (F64(@turn).to_radians().sin(), F64(@turn).to_radians().cos())
+  first = Int(@first_corner) % corners.size
+  room_of((corners[first..] + corners[..first]).map(corner => {
+    (x, y) = (F64(if @is_mirrored { -corner.0 } else { corner.0 }), F64(corner.1))
+    (whole(x * cosine - y * sine), whole(x * sine + y * cosine))
+  }))
+}
+
+fn whole(cm: F64) -> Int {
+  cm.round().to_int() else panic("a sample is within the limits")
+}
+
 pub type Shape =
   | cramped  // on a tiny grid, so that many corners line up
   | jagged
