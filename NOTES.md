@@ -24,7 +24,6 @@ A pillar is also a free-standing display wall. It isn't floor, and its sides are
    A desk is on the floor, or right against a wall or a pillar.
 7. The pictures never replace a file unless it's empty or begins with `<svg`.
 8. A post that's said to be at the desk is exactly where the layout puts the desk.
-9. Layouts without a desk keep exactly the report and pictures that they had before desks came in.
 
 ## Other rules
 - A volunteer is a point, and sees all the way round and at any distance.
@@ -35,6 +34,8 @@ A pillar is also a free-standing display wall. It isn't floor, and its sides are
 - Posts never outnumber a third of this sum: all corners, the pillars' included, plus two for each
   pillar. A plan with a desk may have more.
 - The same layout always gives the same plan.
+- A hall that's 10 m deep, with bays along one side that are 1 m wide, 3 m deep and 1 m apart, gets
+  at most one post for every two bays, plus one, whichever way it faces.
 - A corner is at most 10,000,000 cm (100 km) from 0 on each axis. The numbers of corners and pillars
   have no limit. A room of 40 corners with 20 boxes takes under ten seconds.
 - Only LF and CR LF end a line.

@@ -1,13 +1,13 @@
 // Exchanges posts for other points, in search of fewer. The whole floor stays seen at every step.
 // A post at the desk is never moved or dropped.
 import random
-import ./cells { Spot, total_area }
+import ./cells { Rough, Spot, rough, total_area }
 import ./crowd { Crowd, Patch }
 import ./evidence
 import ./mesh { Mesh }
 import ./plane { Point }
 import ./sight
-import ./vantage { shadow_points, vantage_points }
+import ./vantage { far_points, shadow_points, vantage_points }
 
 pub type Exchanger {
   bench: Crowd,  // everywhere that a post may go
@@ -38,11 +38,56 @@ pub fn Exchanger.finish(self, mesh: Mesh, edit posts: Crowd) {
   posts.drop_spares(mesh)
 }
 
+// Posts that share a row of bays or pillars may each have a little slack, which random exchanges
+// seldom bring together. This sweeps it along the room in each direction, until it adds up to a
+// spare post. Returns whether that saved any. If not, the posts stay as they are.
+pub fn Exchanger.spread_out(edit self, mesh: Mesh, edit posts: Crowd) -> Bool {
+  @add_to_bench(mesh, far_points(mesh))
+
+  var spread = copy posts
+  for (across, up) in [(1, 0), (0, 1), (-1, 0), (0, -1)] {
+    @finish(mesh, edit spread)
+    row = movable_posts(mesh, spread).sorted_by(post => post.x * across + post.y * up)
+    for i in 1..row.size { @slide(mesh, edit spread, row[i - 1], toward: row[i]) }
+  }
+
+  if spread.views.size >= posts.views.size { return false }
+  posts = spread
+  true
+}
+
+// Moves a post in a straight line, about as far as it can go and still see all of its duty.
+fn Exchanger.slide(edit self, mesh: Mesh, edit posts: Crowd, post: Point, toward: Point) {
+  duty = posts.duty(mesh, post)
+  if duty.is_empty() { return posts.remove(post) }
+
+  var reached = post, near = rough(post), too_far = rough(toward)
+  while max((too_far.x - near.x).abs(), (too_far.y - near.y).abs()) > 1.0 {
+    middle = Rough { x: (near.x + too_far.x) / 2.0, y: (near.y + too_far.y) / 2.0 }
+    match middle.points_around().first_where(eye => is_seen_from(mesh, eye, duty)) {
+      some(eye) => (reached, near) = (eye, middle)
+      none => too_far = middle
+    }
+  }
+
+  @add_to_bench(mesh, [reached])
+  @move(edit posts, post, reached)
+}
+
+fn is_seen_from(mesh: Mesh, eye: Point, duty: [Patch]) -> Bool {
+  var alone = Crowd(mesh, [])
+  alone.add(sight.view_from(mesh, eye) else return false)
+  duty.all(patch => alone.sees_all(eye, patch))
+}
+
+fn Exchanger.add_to_bench(edit self, mesh: Mesh, eyes: [Point]) {
+  for view in take sight.shortlist(mesh, eyes, prefer: :widest) { @bench.add(view) }
+}
+
 // Gives the desk some floor of its own, however many posts that takes: the floor right beside it,
 // or else around another spot in its view. If none of those works, the posts stay as they are.
 pub fn Exchanger.make_way(edit self, mesh: Mesh, edit posts: Crowd, desk: Point) {
-  hideouts = shadow_points(mesh, posts.view(desk))
-  for view in take sight.shortlist(mesh, hideouts, prefer: :widest) { @bench.add(view) }
+  @add_to_bench(mesh, shadow_points(mesh, posts.view(desk)))
 
   middles =
     posts.view(desk).glimpses.filter_map(glimpse => evidence.middle_spot(glimpse.floor(mesh)))

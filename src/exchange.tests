@@ -49,6 +49,22 @@ test "exchanges keep the floor seen, add no post and leave none spare" (layout: 
   expect posts.views.all((post, _) => not posts.duty(mesh, post).is_empty())
 }
 
+test "spreading out keeps the floor seen, and either saves a post or moves none" (layout: Layout) {
+  mesh = Mesh(layout.room())
+  var posts = Crowd(mesh, mesh.corners)
+  posts.drop_spares(mesh)
+  before = posts.views.keys()
+  var exchanger = Exchanger(mesh, posts)
+  if exchanger.spread_out(mesh, edit posts) {
+    expect posts.views.size < before.size
+  } else {
+    expect posts.views.keys() == before
+  }
+
+  expect audit.are_true_views(Tiling(mesh), posts.views.values())
+  expect audit.sees_whole_floor(Tiling(mesh), posts.views.values())
+}
+
 test "a post that sees everything moves to where it leaves the desk some floor" {
   desk = point(600, 0)
   mesh = Mesh(ell().with_desk(desk))

@@ -154,6 +154,12 @@ fn search(mesh: Mesh, edit posts: Crowd) -> List<View> {
     if posts.is_spare(mesh, desk) { posts.remove(desk) }
   }
 
+  while mesh.room.desk is none
+      and posts.views.size > packing.count()
+      and exchanger.spread_out(mesh, edit posts) {
+    close_gap(mesh, edit posts, edit exchanger, edit packing)
+  }
+
   packing.markers()
 }
 

@@ -3,7 +3,7 @@
 import random
 import ./cells { Cell, HalfPlane, left_of, subtract }
 import ./mesh { Mesh }
-import ./plane { Point }
+import ./plane { Point, orientation }
 import ./sight { Glimpse, View }
 
 const tries_per_triangle = 4
@@ -26,6 +26,24 @@ pub fn vantage_points(mesh: Mesh) -> List<Point> {
         for rest in subtract([floor], missed) {
           points.extend(overlap(rest, outlooks[triangle]).whole_points())
         }
+      }
+    }
+  }
+
+  points.keys()
+}
+
+// Returns points around where each wall's line, carried on across the floor, meets another wall.
+// They're as far back as one can stand from a bay, and so see deepest into the bays beside it.
+pub fn far_points(mesh: Mesh) -> List<Point> {
+  var points = Set<Point>()
+  for (wall, next) in mesh.room.bends() {
+    if orientation(wall.from, wall.to, next.to) >= 0 { continue }
+    view = sight.view_from(mesh, wall.to) else panic("a corner is in the room")
+    for front in [left_of(wall.from, wall.to), left_of(next.from, next.to)] {
+      vertices = view.fan.filter_map(sector => sector.clip(front)).flat_map(part => part.vertices())
+      for end in vertices.filter(vertex => front.side_of(vertex) == 0) {
+        points.extend(end.rough().points_around().filter(p => front.height(p) >= 0))
       }
     }
   }
