@@ -309,6 +309,27 @@ test "rooms with a desk get their minimum" with scenarios {
   })
 }
 
+test "a desk that would cost extra volunteers gets no post, and isn't counted" with scenarios {
+  input = "-432 -358\n1323 -358\n1323 0\n381 0\n381 1034\n0 1034\n0 179\n-432 179\ndesk -60 111\n"
+  verdict = "The whole floor is seen from 1 post, not counting the desk, and that is the minimum."
+  with_tool(() => {
+    expect run_command("--brief", input: input)
+      == CommandResult { stdout: "The room has 8 corners and 109.96 m² of floor.\n{verdict}\n" }
+    expect run_command("--svg plan.svg", input: input).stdout.ends_with("\n{verdict}\n")
+    expect read_file("plan.svg") is some(svg) and svg.contains(">{verdict}</text>")
+  })
+}
+
+test "a desk that adds only its own post gets it" with scenarios {
+  with_tool(() => {
+    expect run_command("--brief", input: ell + "desk 550 100\n") == CommandResult {
+      stdout: "The room has 6 corners and 18.00 m² of floor.\n"
+        + "The whole floor is seen from 2 posts, counting the desk, with none to spare. "
+        + "Another plan might need fewer, but not fewer than 1.\n",
+    }
+  })
+}
+
 const shop: [u8] = embed "../examples/shop.txt"
 
 // README.md shows this.
