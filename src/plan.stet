@@ -142,6 +142,12 @@ pub proof fn posts_watch_floor(plan: Plan) {
   claim watch_floor(walls_in(plan.mesh.room), plan.posts.map(post => place_of(post.view.eye)))
 }
 
+// Adding a desk to a layout never adds more than its own post.
+pub proof fn a_desk_adds_at_most_one_post(plain: Room, shop: Room) {
+  require plain.desk is none, shop.outline == plain.outline, shop.pillars == plain.pillars
+  claim Plan(shop).posts.size <= Plan(plain).posts.size + 1
+}
+
 // Improves the posts, and returns the markers' views.
 fn search(mesh: Mesh, edit posts: Crowd) -> List<View> {
   var exchanger = Exchanger(mesh, posts), packing = Packing(mesh)

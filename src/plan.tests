@@ -18,6 +18,15 @@ test "so are the posts of a room with a desk, and one of them is there" (shop: S
   check_by_model(room, plan)
 }
 
+test "a desk adds no post but its own, or else leaves the very same posts" (shop: Shop) {
+  (plan, plain) = (Plan(shop.room()), Plan(shop.layout.room()))
+  if plan.has_desk_post() {
+    expect plan.posts.count(post => not post.is_at_desk) <= plain.posts.size
+  } else {
+    expect plan.posts == plain.posts
+  }
+}
+
 test "a desk takes the place of a post whose floor it sees" {
   plan = Plan(comb(3).with_desk(point(351, 400)))
   expect plan.posts.map(post => post.is_at_desk) == [false, true, false]
