@@ -1,17 +1,13 @@
 # Notes
 
 ## Open questions
-- **May the desk's post be spare?** The ticket asks for a post at the desk, and doesn't lift rule 2.
-  But the fewest posts that go with the desk may see the whole floor without it. Rule 2 is kept, so
-  the other posts are placed to leave the desk some floor of its own, even if that takes more of
-  them, as it did in about 3% of random layouts. If the search finds no such plan, the desk gets no
-  post, and the report says so. Letting the desk off rule 2 would save those extra posts.
+None.
 
 ## Rules that must always hold
 A pillar is also a free-standing display wall. It isn't floor, and its sides are walls.
 
 1. The posts together see the entire floor, however thin a sliver of it is.
-2. Nobody is spare: when any one volunteer takes a break, some floor goes unseen.
+2. Nobody is spare, even at the desk: when any one volunteer takes a break, some floor goes unseen.
 3. The count is called the minimum only when a matching lower bound has been shown, and no lower
    bound is ever higher than the true minimum.
 4. Nobody is asked to stand outside the room or inside a pillar, or is credited with seeing through
@@ -24,6 +20,7 @@ A pillar is also a free-standing display wall. It isn't floor, and its sides are
    A desk is on the floor, or right against a wall or a pillar.
 7. The pictures never replace a file unless it's empty or begins with `<svg`.
 8. A post that's said to be at the desk is exactly where the layout puts the desk.
+9. Adding a desk never adds more than one post, which is its own.
 
 ## Other rules
 - A volunteer is a point, and sees all the way round and at any distance.
@@ -32,7 +29,7 @@ A pillar is also a free-standing display wall. It isn't floor, and its sides are
 - A line of sight may graze walls and corners on one side. A gap with no width is no line of sight,
   between pillars too.
 - Posts never outnumber a third of this sum: all corners, the pillars' included, plus two for each
-  pillar. A plan with a desk may have more.
+  pillar. A plan with a desk may have one more.
 - The same layout always gives the same plan.
 - A hall that's 10 m deep, with bays along one side that are 1 m wide, 3 m deep and 1 m apart, gets
   at most one post for every two bays, plus one, whichever way it faces.
@@ -52,6 +49,8 @@ A pillar is also a free-standing display wall. It isn't floor, and its sides are
   own.
 - The count that three-coloring gave is of corners alone. A line of its own then adds the desk, and
   the counts after dropping and exchanging include its post. Exchanging may then raise the count.
+- If the desk gets no post, the report and the pictures are those of the layout without it, but for
+  the line that says so and the words "not counting the desk".
 - A post's spot is printed exactly: in whole centimeters if that's found, else with up to six
   decimals, and else as fractions. An area never reads as 0, but as "less than 1 cm²".
 - A terminal map always shows its `@` and its `X`. If they fall on the same character, `X` goes on

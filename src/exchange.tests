@@ -1,5 +1,6 @@
 import ./audit
 import ./plane { point }
+import ./room
 import ./samples { Layout, Shop, ell, room_of }
 import ./tiling { Tiling }
 
@@ -72,6 +73,26 @@ test "a post that sees everything moves to where it leaves the desk some floor" 
   expect posts.is_spare(mesh, desk)
   exchange_posts(mesh, edit posts)
   expect posts.views.size == 2 and not posts.is_spare(mesh, desk)
+}
+
+test "a desk's own floor needn't be right beside it" {
+  desk = point(1, 1)
+  mesh = Mesh(
+    room.parse(
+      "-1 -1\n0 -4\n0 -2\n4 -2\n3 5\npillar\n3 3\n2 2\n2 3\npillar\n3 0\n2 0\n2 1\ndesk 1 1"
+    )
+  )
+  var posts = Crowd(mesh, mesh.corners_colored(mesh.rarest_color()) + [desk])
+  posts.drop_spares(mesh)
+  exchange_posts(mesh, edit posts)
+  expect posts.is_spare(mesh, desk)
+
+  var exchanger = Exchanger(mesh, posts)
+  before = copy posts
+  exchanger.make_way(mesh, edit posts, desk)
+  expect exchanger.hide_from(mesh, before, Spot { x: 1, y: 1, w: 1 }) is none
+  expect not posts.is_spare(mesh, desk)
+  expect audit.sees_whole_floor(Tiling(mesh), posts.views.values())
 }
 
 test "exchanges never make a desk spare that was needed" (shop: Shop) {

@@ -1,10 +1,8 @@
 // Makes a plan for a room, and has it audited.
 import ./audit { is_duty_of, is_floor_between, is_out_of_pillars, is_view_from, sides_block_sight }
-import ./bound { Packing }
 import ./cells { Cell, Spot, any_holds }
 import ./crowd { Crowd }
 import ./evidence
-import ./exchange { Exchanger }
 import ./meaning {
   Place, is_floor, is_in_room, is_inside, is_off_lines, outline_walls, place_of, sees, watch_floor,
 }
@@ -13,11 +11,9 @@ import ./outline { Outline }
 import ./plane { Point }
 import ./proofs/lower_bound { each_marker_takes_a_person }
 import ./room { Room, walls_in }
+import ./search { Proposal }
 import ./sight { View }
 import ./tiling { Tiling }
-
-// The search gives up after this many rounds that neither save a post nor add a marker.
-const patience = 60
 
 pub data Post {
   view: View,
@@ -80,15 +76,8 @@ pub fn Plan.new(take room: Room) -> Plan {
   claim result.mesh.room == old room
 
   mesh = Mesh(room)
-  first_posts = mesh.corners_colored(mesh.rarest_color())
-  var crowd = Crowd(mesh, first_posts)
-  if mesh.room.desk is some(desk) {
-    crowd.add(sight.view_from(mesh, desk) else panic("the desk is in the room"))
-  }
-
-  crowd.drop_spares(mesh)
-  count_after_drops = crowd.views.size
-  markers = search(mesh, edit crowd)
+  first_posts = search.first_posts(mesh)
+  Proposal { posts: crowd, markers, count_after_drops } = search.propose(mesh)
 
   posts = list_posts(mesh, crowd)
   views = posts.map(post => post.view)
@@ -146,41 +135,6 @@ pub proof fn posts_watch_floor(plan: Plan) {
 pub proof fn a_desk_adds_at_most_one_post(plain: Room, shop: Room) {
   require plain.desk is none, shop.outline == plain.outline, shop.pillars == plain.pillars
   claim Plan(shop).posts.size <= Plan(plain).posts.size + 1
-}
-
-// Improves the posts, and returns the markers' views.
-fn search(mesh: Mesh, edit posts: Crowd) -> List<View> {
-  var exchanger = Exchanger(mesh, posts), packing = Packing(mesh)
-  close_gap(mesh, edit posts, edit exchanger, edit packing)
-  if mesh.room.desk is some(desk) and posts.is_spare(mesh, desk) {
-    exchanger.make_way(mesh, edit posts, desk)
-    close_gap(mesh, edit posts, edit exchanger, edit packing)
-
-    // Nobody may be spare, even at the desk.
-    if posts.is_spare(mesh, desk) { posts.remove(desk) }
-  }
-
-  while mesh.room.desk is none
-      and posts.views.size > packing.count()
-      and exchanger.spread_out(mesh, edit posts) {
-    close_gap(mesh, edit posts, edit exchanger, edit packing)
-  }
-
-  packing.markers()
-}
-
-// Looks for fewer posts and for more markers in turn, until their numbers meet or neither search
-// gets any further.
-fn close_gap(mesh: Mesh, edit posts: Crowd, edit exchanger: Exchanger, edit packing: Packing) {
-  var idle_rounds = 0
-  while posts.views.size > packing.count() and idle_rounds < patience {
-    gap = posts.views.size - packing.count()
-    exchanger.run_round(mesh, edit posts)
-    if posts.views.size - packing.count() == gap { packing.run_round() }
-    idle_rounds = if posts.views.size - packing.count() < gap { 0 } else { idle_rounds + 1 }
-  }
-
-  exchanger.finish(mesh, edit posts)
 }
 
 fn list_posts(mesh: Mesh, crowd: Crowd) -> List<Post> {

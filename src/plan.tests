@@ -1,3 +1,4 @@
+import ./bound { Packing }
 import ./model { Probe, probe_at, probes }
 import ./plane { point }
 import ./samples { BayHall, Layout, Shop, box_of, comb, hall, room_of }
@@ -10,10 +11,9 @@ test "by the model, posts are in the room, see all of it, and are each needed" (
   check_by_model(room, plan)
 }
 
-test "so are the posts of a room with a desk, and one of them is there" (shop: Shop) {
+test "so are the posts of a room with a desk, and one that's there is marked" (shop: Shop) {
   room = shop.room()
   plan = Plan(room)
-  expect plan.posts.count(post => post.view.eye == room.desk) == 1
   expect plan.posts.all(post => post.is_at_desk == (post.view.eye == room.desk))
   check_by_model(room, plan)
 }
@@ -39,27 +39,18 @@ test "a post just short of seeing everything is found, so that the desk is neede
   expect plan.has_desk_post() and plan.posts.size == 2
 }
 
-test "a desk isn't left spare, even if that takes another post" {
+test "a desk gets no post if it would take two others to keep it from being spare" {
   // The desk sees into neither tip, and whoever sees into both sees the whole room.
   room = room_of([(-1200, -1200), (-400, -700), (1200, -1200), (900, -1000), (0, 1200)])
   expect Plan(room).posts.size == 1
   plan = Plan(room.with_desk(point(600, -300)))
-  expect plan.has_desk_post() and plan.posts.size == 3 and not plan.is_minimum()
+  expect not plan.has_desk_post() and plan.posts == Plan(room).posts and plan.is_minimum()
   check_by_model(room, plan)
 }
 
 test "several posts make way at once for a desk that each of them makes spare" {
   plan = Plan(comb(6).with_desk(point(800, 50)))
   expect plan.has_desk_post() and plan.posts.size == 7
-}
-
-test "a desk's own floor needn't be right beside it" {
-  cramped = room.parse(
-    "-1 -1\n0 -4\n0 -2\n4 -2\n3 5\npillar\n3 3\n2 2\n2 3\npillar\n3 0\n2 0\n2 1\ndesk 1 1"
-  )
-  plan = Plan(cramped)
-  expect plan.has_desk_post()
-  check_by_model(cramped, plan)
 }
 
 fn check_by_model(room: Room, plan: Plan) {

@@ -12,7 +12,10 @@ pub fn report(plan: Plan, has_maps: Bool) -> Text {
 
     """
   if plan.mesh.room.desk is not none and not plan.has_desk_post() {
-    text.add("The desk gets no post, since one there was spare in every plan that was found.\n")
+    text.add("""
+      The desk gets no post, since every plan that was found either left it spare or took more other posts.
+
+      """)
   }
 
   if has_maps { text.add("\n{legend(plan.mesh.room)}\n") }
@@ -42,10 +45,10 @@ fn room_text(room: Room) -> Text {
   "The room has {room.outline.corners.size} corners{pillars} and {area_text(room.area())} of floor."
 }
 
-// Returns a whole line, or nothing if there's no desk.
+// Returns a whole line, or nothing if the plan was made without a desk.
 fn desk_step(plan: Plan) -> Text {
-  desk = plan.mesh.room.desk else return ""
-  if plan.first_posts.has(desk) { return "That already includes the desk.\n" }
+  desk = plan.posts.first_where(post => post.is_at_desk) else return ""
+  if plan.first_posts.has(desk.view.eye) { return "That already includes the desk.\n" }
   "Adding the desk made {plan.first_posts.size + 1}.\n"
 }
 
@@ -64,7 +67,10 @@ fn markers_text(plan: Plan) -> Text {
 
 pub fn verdict(plan: Plan) -> Text {
   var posts = posts_text(plan.posts.size)
-  if plan.has_desk_post() { posts.add(", counting the desk") }
+  if plan.mesh.room.desk is not none {
+    posts.add(if plan.has_desk_post() { ", counting the desk" } else { ", not counting the desk" })
+  }
+
   if plan.is_minimum() {
     return "The whole floor is seen from {posts}, and that is the minimum."
   }

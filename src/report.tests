@@ -92,8 +92,10 @@ test "a post that's said to be at the desk is there, and is counted" (shop: Shop
     )
   }
 
-  expect text.contains("from {posts_text(plan.posts.size)}, counting the desk, ")
-  expect not text.contains("The desk gets no post")
+  has_post = plan.posts.any(post => post.view.eye == desk)
+  counting = if has_post { "counting" } else { "not counting" }
+  expect text.contains("from {posts_text(plan.posts.size)}, {counting} the desk, ")
+  expect text.contains("The desk gets no post") == not has_post
   expect text.contains("minimum") == (plan.posts.size == plan.markers.size)
   expect text.lines()[..2] == report(Plan(shop.layout.room()), has_maps: false).lines()[..2]
 }
@@ -107,10 +109,21 @@ test "if the search can't make the desk needed, it gets no post, and the report 
     )
   )
   text = report(plan, has_maps: false)
-  expect text.lines()[4]
-    == "The desk gets no post, since one there was spare in every plan that was found."
+  expect text.lines()[3] == no_post_line
   expect text.count("\nPost ") == 2 and not text.contains("is at the desk")
-  expect not verdict(plan).contains("desk") and not drawing(plan).contains("desk")
+  expect verdict(plan).contains(" 2 posts, not counting the desk, ")
+  expect drawing(plan).contains(verdict(plan)) and drawing(plan).count("desk") == 1
+}
+
+const no_post_line = "The desk gets no post, since every plan that was found "
+  + "either left it spare or took more other posts."
+
+test "if the desk gets no post, the rest of the report is that of the layout without it" {
+  room = parse("-432 -358\n1323 -358\n1323 0\n381 0\n381 1034\n0 1034\n0 179\n-432 179")
+  text = report(Plan(room.with_desk(point(-60, 111))), has_maps: true)
+  expect text.lines()[3] == no_post_line
+  expect text.replace("{no_post_line}\n", "").replace(", not counting the desk", "")
+    == report(Plan(room), has_maps: true)
 }
 
 test "nothing speaks of a desk if there's none" (layout: Layout) {

@@ -93,6 +93,8 @@ pub fn Room.with_desk(self, desk: Point) -> Room {
   Room { ..self, desk }
 }
 
+pub fn Room.without_desk(self) -> Room { Room { ..self, desk: none } }
+
 pub spec fn walls_in(room: Room) -> [Segment] {
   outline_walls(room.outline.corners) + room.pillars.flat_map(each => pillar_walls(each.corners))
 }

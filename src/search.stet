@@ -1,0 +1,73 @@
+// Searches for few posts and many markers. A plan has whatever it finds audited.
+import ./bound { Packing }
+import ./crowd { Crowd }
+import ./exchange { Exchanger }
+import ./mesh { Mesh }
+import ./plane { Point }
+import ./room { Room }
+import ./sight { View }
+
+// The search gives up after this many rounds that neither save a post nor add a marker.
+const patience = 60
+
+pub data Proposal { posts: Crowd, markers: List<View>, count_after_drops: Int }
+
+pub fn Proposal.count(self) -> Int { @posts.views.size }
+
+// A desk only gets a post if that isn't spare, and takes no more other posts than having no desk.
+pub fn propose(mesh: Mesh) -> Proposal {
+  found = search(mesh, first_posts(mesh))
+  desk = mesh.room.desk else return found
+  is_desk_needed = not found.posts.is_spare(mesh, desk)
+  if is_desk_needed and found.count() == found.markers.size { return found }  // Nothing has fewer.
+
+  plain = propose_without_desk(mesh.room)
+  if is_desk_needed and found.count() <= plain.count() + 1 { found } else { plain }
+}
+
+fn propose_without_desk(room: Room) -> Proposal {
+  mesh = Mesh(room.without_desk())
+  search(mesh, first_posts(mesh))
+}
+
+pub fn first_posts(mesh: Mesh) -> List<Point> { mesh.corners_colored(mesh.rarest_color()) }
+
+// Starts from posts that see the whole floor. Any desk gets a post too, which may end up spare.
+fn search(mesh: Mesh, start: [Point]) -> Proposal {
+  var posts = Crowd(mesh, start)
+  if mesh.room.desk is some(desk) {
+    posts.add(sight.view_from(mesh, desk) else panic("the desk is in the room"))
+  }
+
+  posts.drop_spares(mesh)
+  count_after_drops = posts.views.size
+
+  var exchanger = Exchanger(mesh, posts), packing = Packing(mesh)
+  close_gap(mesh, edit posts, edit exchanger, edit packing)
+  if mesh.room.desk is some(desk) and posts.is_spare(mesh, desk) {
+    exchanger.make_way(mesh, edit posts, desk)
+    close_gap(mesh, edit posts, edit exchanger, edit packing)
+  }
+
+  while mesh.room.desk is none
+      and posts.views.size > packing.count()
+      and exchanger.spread_out(mesh, edit posts) {
+    close_gap(mesh, edit posts, edit exchanger, edit packing)
+  }
+
+  Proposal { posts, markers: packing.markers(), count_after_drops }
+}
+
+// Looks for fewer posts and for more markers in turn, until their numbers meet or neither search
+// gets any further.
+fn close_gap(mesh: Mesh, edit posts: Crowd, edit exchanger: Exchanger, edit packing: Packing) {
+  var idle_rounds = 0
+  while posts.views.size > packing.count() and idle_rounds < patience {
+    gap = posts.views.size - packing.count()
+    exchanger.run_round(mesh, edit posts)
+    if posts.views.size - packing.count() == gap { packing.run_round() }
+    idle_rounds = if posts.views.size - packing.count() < gap { 0 } else { idle_rounds + 1 }
+  }
+
+  exchanger.finish(mesh, edit posts)
+}
