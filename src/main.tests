@@ -330,6 +330,22 @@ test "a desk that adds only its own post gets it" with scenarios {
   })
 }
 
+test "a desk at one of the plan's own posts adds none" with scenarios {
+  layout = "0 240\n150 240\n150 340\n0 340\n"
+    + "box 135 310 140 325\nbox 70 270 80 280\nbox 45 255 70 265\nbox 10 260 30 270\n"
+  with_tool(() => {
+    expect run_command("", input: layout).stdout.contains(" is at (36, 260), ")
+    expect run_command("--brief", input: layout + "desk 36 260\n")
+      == brief_with_desk("4 corners, 4 pillars and 1.44 m²", "3 posts")
+
+    boxes = hall + "box 100 50 200 150\nbox 300 250 310 350\nbox 350 200 450 210\n"
+    plain = run_command("", input: boxes).stdout
+    expect plain.contains(" is at (310, 240), ") and plain.contains("from 3 posts, ")
+    expect run_command("--brief", input: boxes + "desk 310 240\n").stdout
+      .contains("from 3 posts, counting the desk, ")
+  })
+}
+
 const shop: [u8] = embed "../examples/shop.txt"
 
 // README.md shows this.
