@@ -1,7 +1,7 @@
 import ./bound { Packing }
 import ./model { Probe, probe_at, probes }
 import ./plane { point }
-import ./samples { BayHall, Layout, Shop, box_of, comb, hall, room_of }
+import ./samples { BayHall, Degrees, Layout, Shop, box_of, comb, hall, room_of }
 
 test "by the model, posts are in the room, see all of it, and are each needed" (layout: Layout) {
   room = layout.room()
@@ -24,6 +24,23 @@ test "a desk adds no post but its own, or else leaves the very same posts" (shop
     expect plan.posts.count(post => not post.is_at_desk) <= plain.posts.size
   } else {
     expect plan.posts == plain.posts
+  }
+}
+
+test "a desk at any post of the plan without it has its post, and adds none" (layout: Layout) {
+  check_desk_at_each_post(layout.room())
+}
+
+test "so does one at any post of a hall with bays" (turn: Degrees) {
+  check_desk_at_each_post(BayHall { bays: 6, turn, is_mirrored: false, first_corner: 0 }.room())
+}
+
+fn check_desk_at_each_post(room: Room) {
+  plain = Plan(room)
+  for post in plain.posts {
+    plan = Plan(room.with_desk(post.view.eye))
+    expect plan.has_desk_post() and plan.posts.size <= plain.posts.size
+    expect plan.is_minimum() or not plain.is_minimum()
   }
 }
 
