@@ -14,34 +14,47 @@ pub data Proposal { posts: Crowd, markers: List<View>, count_after_drops: Int }
 
 pub fn Proposal.count(self) -> Int { @posts.views.size }
 
+fn Proposal.needs(self, mesh: Mesh, post: Point) -> Bool { not @posts.is_spare(mesh, post) }
+
 // A desk only gets a post if that isn't spare, and takes no more other posts than having no desk.
 pub fn propose(mesh: Mesh) -> Proposal {
-  found = search(mesh, first_posts(mesh))
+  var found = search(mesh, staff(mesh, first_posts(mesh)))
   desk = mesh.room.desk else return found
-  is_desk_needed = not found.posts.is_spare(mesh, desk)
-  if is_desk_needed and found.count() == found.markers.size { return found }  // Nothing has fewer.
+  if found.needs(mesh, desk) and found.count() == found.markers.size { return found }
 
+  // A desk sends the search on another course, so the plan without it may be a better start.
   plain = propose_without_desk(mesh.room)
-  if is_desk_needed and found.count() <= plain.count() + 1 { found } else { plain }
+  joined = staff(mesh, plain.posts.views.keys())
+  if not found.needs(mesh, desk) or joined.views.size < found.count() {
+    found.posts = search(mesh, joined).posts
+  }
+
+  if not found.needs(mesh, desk) or found.count() > plain.count() + 1 { return plain }
+  if plain.markers.size > found.markers.size { found.markers = plain.markers }
+  found
 }
 
 fn propose_without_desk(room: Room) -> Proposal {
   mesh = Mesh(room.without_desk())
-  search(mesh, first_posts(mesh))
+  search(mesh, staff(mesh, first_posts(mesh)))
 }
 
 pub fn first_posts(mesh: Mesh) -> List<Point> { mesh.corners_colored(mesh.rarest_color()) }
 
-// Starts from posts that see the whole floor. Any desk gets a post too, which may end up spare.
-fn search(mesh: Mesh, start: [Point]) -> Proposal {
-  var posts = Crowd(mesh, start)
+// Puts a post at any desk, and at those of the points that are then still needed.
+fn staff(mesh: Mesh, points: [Point]) -> Crowd {
+  var posts = Crowd(mesh, points)
   if mesh.room.desk is some(desk) {
     posts.add(sight.view_from(mesh, desk) else panic("the desk is in the room"))
   }
 
   posts.drop_spares(mesh)
-  count_after_drops = posts.views.size
+  posts
+}
 
+// Improves on posts that see the whole floor. Only a desk's may end up spare.
+fn search(mesh: Mesh, take posts: Crowd) -> Proposal {
+  count_after_drops = posts.views.size
   var exchanger = Exchanger(mesh, posts), packing = Packing(mesh)
   close_gap(mesh, edit posts, edit exchanger, edit packing)
   if mesh.room.desk is some(desk) and posts.is_spare(mesh, desk) {
