@@ -40,7 +40,7 @@ pub fn Exchanger.finish(self, mesh: Mesh, edit posts: Crowd) {
 
 // Posts that share a row of bays or pillars may each have a little slack, which random exchanges
 // seldom bring together. This sweeps it along the room in each direction, until it adds up to a
-// spare post. Returns whether that saved any. If not, the posts stay as they are.
+// spare post. Returns whether that saved any and left no desk spare. If not, no post moves.
 pub fn Exchanger.spread_out(edit self, mesh: Mesh, edit posts: Crowd) -> Bool {
   @add_to_bench(mesh, far_points(mesh))
 
@@ -52,6 +52,7 @@ pub fn Exchanger.spread_out(edit self, mesh: Mesh, edit posts: Crowd) -> Bool {
   }
 
   if spread.views.size >= posts.views.size { return false }
+  if mesh.room.desk is some(desk) and spread.is_spare(mesh, desk) { return false }
   posts = spread
   true
 }

@@ -1,7 +1,7 @@
 import ./audit
 import ./plane { point }
 import ./room
-import ./samples { Layout, Shop, ell, room_of }
+import ./samples { BayHall, Layout, Shop, ell, room_of }
 import ./tiling { Tiling }
 
 fn exchange_posts(mesh: Mesh, edit posts: Crowd) {
@@ -103,4 +103,15 @@ test "exchanges never make a desk spare that was needed" (shop: Shop) {
   was_spare = posts.is_spare(mesh, desk)
   exchange_posts(mesh, edit posts)
   expect was_spare or not posts.is_spare(mesh, desk)
+}
+
+test "posts spread out around a desk, which stays where it is and is still needed" {
+  desk = each(point(50, 0), point(1050, 0), point(2300, 1300))
+  mesh =
+    Mesh(BayHall { bays: 12, turn: 0, is_mirrored: false, first_corner: 0 }.room().with_desk(desk))
+  var posts = Crowd(mesh, mesh.corners + [desk])
+  posts.drop_spares(mesh)
+  var exchanger = Exchanger(mesh, posts)
+  expect exchanger.spread_out(mesh, edit posts)
+  expect posts.views.has(desk) and not posts.is_spare(mesh, desk)
 }

@@ -62,9 +62,7 @@ fn search(mesh: Mesh, take posts: Crowd) -> Proposal {
     close_gap(mesh, edit posts, edit exchanger, edit packing)
   }
 
-  while mesh.room.desk is none
-      and posts.views.size > packing.count()
-      and exchanger.spread_out(mesh, edit posts) {
+  while posts.views.size > packing.count() and exchanger.spread_out(mesh, edit posts) {
     close_gap(mesh, edit posts, edit exchanger, edit packing)
   }
 
