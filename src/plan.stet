@@ -11,7 +11,7 @@ import ./outline { Outline }
 import ./plane { Point }
 import ./proofs/lower_bound { each_marker_takes_a_person }
 import ./room { Room, walls_in }
-import ./search { Proposal }
+import ./search { Proposal, search_afresh }
 import ./sight { View }
 import ./tiling { Tiling }
 
@@ -75,6 +75,16 @@ pub type Plan {
 pub fn Plan.new(take room: Room) -> Plan {
   claim result.mesh.room == old room
 
+  // These two lead to a_desk_adds_at_most_one_post.
+  claim if old room.desk is none {
+    search_afresh(Mesh(old room)) returns _
+      and result.posts.size == search_afresh(Mesh(old room)).count()
+  }
+
+  claim if old room.desk is not none and not result.is_minimum() {
+    result.posts.size <= search_afresh(Mesh((old room).without_desk())).count() + 1
+  }
+
   mesh = Mesh(room)
   first_posts = search.first_posts(mesh)
   Proposal { posts: crowd, markers, count_after_drops } = search.propose(mesh)
@@ -134,10 +144,16 @@ pub proof fn posts_watch_floor(plan: Plan) {
 // Adding a desk to a layout never adds more than its own post.
 pub proof fn a_desk_adds_at_most_one_post(plain: Room, shop: Room) {
   require plain.desk is none, shop.outline == plain.outline, shop.pillars == plain.pillars
+  require Plan(plain) returns _, Plan(shop) returns _
   claim Plan(shop).posts.size <= Plan(plain).posts.size + 1
+
+  // A plan that's the minimum can't have more posts than any other.
+  posts_watch_floor(Plan(plain))
+  lower_bound_holds(Plan(shop), Plan(plain).posts.map(post => place_of(post.view.eye)))
 }
 
 fn list_posts(mesh: Mesh, crowd: Crowd) -> List<Post> {
+  claim result.size == crowd.views.size
   claim every post in result { post.is_at_desk == (mesh.room.desk == post.view.eye) }
 
   walls = mesh.room.walls()

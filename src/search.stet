@@ -4,7 +4,6 @@ import ./crowd { Crowd }
 import ./exchange { Exchanger }
 import ./mesh { Mesh }
 import ./plane { Point }
-import ./room { Room }
 import ./sight { View }
 
 // The search gives up after this many rounds that neither save a post nor add a marker.
@@ -18,12 +17,19 @@ fn Proposal.needs(self, mesh: Mesh, post: Point) -> Bool { not @posts.is_spare(m
 
 // A desk only gets a post if that isn't spare, and takes no more other posts than having no desk.
 pub fn propose(mesh: Mesh) -> Proposal {
-  var found = search(mesh, staff(mesh, first_posts(mesh)))
+  claim if mesh.room.desk is none { result.count() == search_afresh(mesh).count() }
+  claim if mesh.room.desk is not none and result.count() != result.markers.size {
+    result.count() <= search_afresh(Mesh(mesh.room.without_desk())).count() + 1
+  }
+
+  var found = search_afresh(mesh)
   desk = mesh.room.desk else return found
+
+  // No plan has fewer posts than there are markers, so this one needs no comparing.
   if found.needs(mesh, desk) and found.count() == found.markers.size { return found }
 
   // A desk sends the search on another course, so the plan without it may be a better start.
-  plain = propose_without_desk(mesh.room)
+  plain = search_afresh(Mesh(mesh.room.without_desk()))
   joined = staff(mesh, plain.posts.views.keys())
   if not found.needs(mesh, desk) or joined.views.size < found.count() {
     found.posts = search(mesh, joined).posts
@@ -34,10 +40,7 @@ pub fn propose(mesh: Mesh) -> Proposal {
   found
 }
 
-fn propose_without_desk(room: Room) -> Proposal {
-  mesh = Mesh(room.without_desk())
-  search(mesh, staff(mesh, first_posts(mesh)))
-}
+pub fn search_afresh(mesh: Mesh) -> Proposal { search(mesh, staff(mesh, first_posts(mesh))) }
 
 pub fn first_posts(mesh: Mesh) -> List<Point> { mesh.corners_colored(mesh.rarest_color()) }
 
