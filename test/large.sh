@@ -69,3 +69,17 @@ tail -n 1 out | grep -qF 'from 250 posts, counting the desk, and that is the min
 # A post in the middle of this hall would make the desk spare.
 expect_desk 60 hall.txt 1000000 0
 tail -n 1 out | grep -qF 'from 2 posts, counting the desk, with none to spare.'
+
+# A hall of 400 corners, with 100 bays. Posts every 4 m along its far wall would be 51.
+awk 'BEGIN {
+  print 0, 0
+  print 19900, 0
+  for (x = 19800; x >= 0; x -= 200) {
+    if (x < 19800) print x + 100, 1000
+    print x + 100, 1300
+    print x, 1300
+    if (x > 0) print x, 1000
+  }
+}' | "$PROGRAM" --no-maps > out
+tail -n 1 out | grep -q '^The whole floor is seen from '
+test "$(grep -c '^Post ' out)" -le 51
