@@ -56,9 +56,10 @@ The second command prints this:
 It exits with 1 for a layout that's refused, 2 for a wrong option or input that can't be read, and 3
 if output can't be written. A closed pipe, as with `| head`, ends it quietly with 141.
 
-A room of 100 corners takes about a tenth of a second, and one of 1,000 usually a few seconds. If
-the corners are mostly in sight of each other, 500 can take 20 seconds, and 3,000 several minutes
-and about 1 GB. A round hall of 10,000 takes over two minutes and 11 GB.
+A room of 100 corners takes about a tenth of a second, and one of 1,000 usually a few seconds,
+though a deep hall with 250 bays takes 20. If the corners are mostly in sight of each other, 500 can
+take 20 seconds, and 3,000 several minutes and about 1 GB. A round hall of 10,000 takes about two
+minutes and 12 GB.
 
 ## Pillars and display walls
 
@@ -115,9 +116,9 @@ A pillar has to be inside the room and outside every other pillar, though it may
 of a U-shaped one. It can't touch a wall or another pillar, even at one point, so draw two that
 touch as one shape. A refusal names the line that starts the pillar, or both lines if two clash.
 
-A room of 40 corners takes under a second with 20 boxes, about 5 seconds with 100, and half a minute
-and 1 GB with 400. Where many pillars stand in the open, the lower bound is often well below the
-count.
+A room of 40 corners takes up to a second with 20 boxes, about 5 seconds and 1 GB with 100, and up
+to half a minute and 2.5 GB with 400. Where many pillars stand in the open, the lower bound is often
+well below the count.
 
 ## A sales desk
 
@@ -137,7 +138,7 @@ This is examples/shop.txt:
 
     desk 140 60  # by the door
 
-The plan has a post exactly there, and the others are chosen to go with it.
+This plan has a post exactly there, and the others are chosen to go with it.
 `tmp/main examples/shop.txt --no-maps` prints this:
 
     The room has 8 corners and 34.00 m² of floor.
@@ -158,22 +159,27 @@ The plan has a post exactly there, and the others are chosen to go with it.
     The whole floor is seen from 2 posts, counting the desk, and that is the minimum.
 
 **The desk's post is never spare either.** The other posts are placed so that some floor is seen
-only from the desk. Where the best of them would see everything without it, that can take more
-people than staffing the desk on top of a plan that has no `desk` line, so compare the two with
-`--brief`. The lower bound is still for people who stand anywhere, so a plan in which the desk costs
-a post isn't called the minimum.
+only from the desk. The lower bound is still for people who stand anywhere, so a plan in which the
+desk costs a post isn't called the minimum.
 
-If the search finds no plan that needs the desk, the desk gets no post. The full report says so, and
-the last line leaves out "counting the desk". In trials, that only happened in rooms that were a few
-centimeters across.
+**A desk never adds more than its own post.** There are never more other posts than the layout gets
+without its `desk` line. A desk that's exactly at one of that plan's posts has its post, and the
+count doesn't rise at all.
 
-A desk can make the search a few times slower, and 25 times in the worst case that was tried: half a
-minute for a corridor with 250 bays.
+If the search finds no such plan that needs the desk, the desk gets no post, and the posts are those
+of the layout without it. That happened to about 3% of desks in random layouts. The full report says
+so, and why, and the last line and the pictures' heading read like this:
+
+    The whole floor is seen from 1 post, not counting the desk, and that is the minimum.
+
+A desk can make the search a few times slower: up to 3 seconds for 40 corners with 20 boxes, and 100
+seconds for the deep hall with 250 bays. The largest slowdown in trials was 25 times, to 40 seconds,
+for a narrow corridor with 250 bays.
 
 ## What's proved
 
-The claims are in src/outline.stet, src/room.stet and src/plan.stet, and their terms for walls,
-floor and sight in src/meaning.stet. A pillar's sides count as walls.
+The claims are in src/outline.stet, src/room.stet, src/plan.stet and src/main.stet, and their terms
+for walls, floor and sight in src/meaning.stet. A pillar's sides count as walls.
 
 **A list of corners is accepted as a room's or a pillar's outline just if** it has three corners or
 more, and never crosses or touches itself. The outline then has those same corners, in one direction
@@ -205,6 +211,12 @@ passes is for the room that was given, and has these properties:
 - **A break is exact.** The floor that's given as unseen is all of the floor that no other post
   sees, and nothing else.
 
+**Adding a desk adds at most one post,** if both runs give a plan. This is proved of the search
+itself, and needs no check.
+
+**Pictures are only saved if `--svg`'s file passed a check after they were drawn,** and no other
+file is written. That this check passes just the right files is only tested.
+
 Where these stop:
 
 - If there are fewer markers than posts, nothing is proved about how close the count is to the
@@ -215,17 +227,21 @@ Where these stop:
   points on whole centimeters within the 100 km limit. Walls, the edges of shadows and all points
   with only a few decimals are on such lines. It's proved that no piece of a view or a break,
   however thin, lies wholly on them.
-- The proofs start at the lists of corners and the desk's point, and end at the plan. Reading the
-  text, which turns a box into four corners, and writing the report, the maps and the pictures, are
-  only tested.
+- Checking the file and saving the pictures are two steps. What another program puts there in the
+  moment that it takes to write them is still replaced.
+- The proofs about a plan start at the lists of corners and the desk's point, and end at the plan.
+  Reading the text, which turns a box into four corners, and writing the report, the maps and the
+  pictures, are only tested.
 
 ## What's only tested
 
 - That the search always finds a plan that passes the check, that its colors are right, and that
   without a desk it ends with no more posts than a third of the corners, counting the pillars'
   corners and two more for each pillar.
-- That the desk gets a post, with the rare exceptions above, and that the report and the pictures
-  name the desk for that post alone.
+- That a hall with bays gets no more posts than NOTES.md says, whichever way it faces.
+- That a desk at one of the plan's own posts keeps it and adds none, and that a desk with no post
+  leaves the very posts of the layout without it.
+- That the report and the pictures name the desk for its post alone, and say if it isn't counted.
 - Reading a layout's text, the words and line numbers of a refusal, and which files `--svg` may
   replace.
 - That the report and the pictures give the plan's own counts, posts, spots and markers, and say

@@ -1,5 +1,7 @@
 # Reviews
 
+Each review is of the code as it was then. Bugs 1 to 3, and points 1 to 6, have since been settled.
+
 ## 2027-01-09, after the desk came in (3de0cd5)
 
 Two bugs. No plan had a spare post, a post outside the room or a count below a lower bound, and
