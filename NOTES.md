@@ -1,8 +1,5 @@
 # Notes
 
-## Open questions
-None.
-
 ## Rules that must always hold
 A pillar is also a free-standing display wall. It isn't floor, and its sides are walls.
 
@@ -18,18 +15,19 @@ A pillar is also a free-standing display wall. It isn't floor, and its sides are
    each pillar have three corners or more, and never cross or touch themselves. Each pillar is
    inside the room and outside every other pillar, and touches neither a wall nor another pillar.
    A desk is on the floor, or right against a wall or a pillar.
-7. The pictures never replace a file unless it's empty or begins with `<svg`.
+7. The pictures never replace a file unless it's empty or begins with `<svg`, with nothing before
+   that, not even a blank, a byte-order mark or `<?xml`. A file that can't be read is left alone
+   too, and the exit code is then 3. A link counts as the file that it leads to. But /dev/stdout,
+   /dev/stderr, /dev/fd/1 and /dev/fd/2 are only ever added to, so they're allowed even if the
+   stream is redirected to a file.
 8. A post that's said to be at the desk is exactly where the layout puts the desk.
 9. Adding a desk never adds more than one post, which is its own.
 
 ## Other rules
 - A volunteer is a point, and sees all the way round and at any distance.
-- A post may be on any whole centimeter of the floor or its walls. A lower bound holds for people
-  who stand anywhere at all.
+- A post may be on any whole centimeter of the floor or its walls.
 - A line of sight may graze walls and corners on one side. A gap with no width is no line of sight,
   between pillars too.
-- Posts never outnumber a third of this sum: all corners, the pillars' included, plus two for each
-  pillar. A plan with a desk may have one more.
 - The same layout always gives the same plan.
 - A hall that's 10 m deep, with bays along one side that are 1 m wide, 3 m deep and 1 m apart, gets
   at most one post for every two bays, plus one, whichever way it faces.
@@ -57,7 +55,3 @@ A pillar is also a free-standing display wall. It isn't floor, and its sides are
   the next nearest. Either may cover another post's `o`.
 - A pillar that's too small or thin to fill gets a `%` in place of one character of its sides,
   unless posts and the spot cover them all. The legend explains `%` only if the room has pillars.
-- Nothing may come before that `<svg`, not even a blank, a byte-order mark or `<?xml`.
-- `--svg` exits with 3 if its file can't be read, and leaves it alone.
-- /dev/stdout, /dev/stderr, /dev/fd/1 and /dev/fd/2 count as devices for `--svg`, even if the stream
-  is redirected to a file. Any other link counts as the file that it leads to.
