@@ -94,7 +94,7 @@ test "each view passes, and none with a part left out or cut short" (layout: Lay
   mesh = Mesh(layout.room())
   (floor, targets) = (Tiling(mesh), model.probes(mesh.room))
   target = targets[Int(choice) % targets.size]
-  for eye in mesh.corners + [point(Int(target.x / target.w), Int(target.y / target.w))] {
+  for eye in mesh.corners + [target.whole_point()] {
     view = sight.view_from(mesh, eye) else continue
     expect is_true_view(floor, view)
     for i, sector in view.fan {
@@ -181,7 +181,7 @@ test "one may stand at just the whole points that the model has in the room" (la
   room = layout.room()
   walls = room.walls()
   for near in model.probes(room) {
-    p = point(Int(near.x / near.w), Int(near.y / near.w))
+    p = near.whole_point()
     expect can_stand_at(walls, p) == model.is_in_room(room, model.probe_at(p))
   }
 }

@@ -17,19 +17,13 @@ fn shapes(svg: Str, fill: Str) -> List<List<List<Rough>>> {
 // Coordinates are rounded to a hundredth of a pixel, so nothing is known this close to an edge.
 const rounding = 0.02
 
-fn distance(p: Rough, a: Rough, b: Rough) -> F64 {
-  (dx, dy) = (b.x - a.x, b.y - a.y)
-  along = if a == b { 0.0 } else { ((p.x - a.x) * dx + (p.y - a.y) * dy) / (dx * dx + dy * dy) }
-  (a.x + along.clamp(0.0, 1.0) * dx - p.x).hypot(a.y + along.clamp(0.0, 1.0) * dy - p.y)
-}
-
 // Returns none if the pixel is on an edge.
 fn is_painted(polygons: [List<Rough>], p: Rough) -> Bool? {
   var crossings = 0
   for polygon in polygons {
     for i, a in polygon {
       b = polygon[(i + 1) % polygon.size]
-      if distance(p, a, b) < rounding { return none }
+      if model.distance_to_segment(p, a, b) < rounding { return none }
       if (a.y > p.y) != (b.y > p.y) and p.x < a.x + (p.y - a.y) * (b.x - a.x) / (b.y - a.y) {
         crossings += 1
       }

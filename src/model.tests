@@ -1,5 +1,5 @@
 // A slow and plain account of sight, which shares no geometry with the program.
-import ./cells { Cell }
+import ./cells { Cell, Rough }
 import ./plane { Point }
 import ./room { Room }
 
@@ -7,6 +7,9 @@ import ./room { Room }
 pub data Probe { x: i128, y: i128, w: i128 }
 
 pub fn probe_at(p: Point) -> Probe { Probe { x: p.x, y: p.y, w: 1 } }
+
+// Drops the fractions of a centimeter.
+pub fn Probe.whole_point(self) -> Point { Point { x: Int(@x / @w), y: Int(@y / @w) } }
 
 // Whether the line from the eye to the target, moved a hair to one side, stays inside the room.
 pub fn sees(room: Room, eye: Point, target: Probe) -> Bool {
@@ -80,6 +83,13 @@ pub fn touches(cells: [Cell], target: Probe) -> Bool {
 // Whether the target is in one of the cells, and not on its edge.
 pub fn is_inside(cells: [Cell], target: Probe) -> Bool {
   cells.any(cell => cell.edges.all(h => target.x * h.a + target.y * h.b + target.w * h.c > 0))
+}
+
+// Returns how far `p` is from the nearest point between `a` and `b`.
+pub fn distance_to_segment(p: Rough, a: Rough, b: Rough) -> F64 {
+  (dx, dy) = (b.x - a.x, b.y - a.y)
+  along = if a == b { 0.0 } else { ((p.x - a.x) * dx + (p.y - a.y) * dy) / (dx * dx + dy * dy) }
+  (a.x + along.clamp(0.0, 1.0) * dx - p.x).hypot(a.y + along.clamp(0.0, 1.0) * dy - p.y)
 }
 
 // Whether each wall shares one point with the wall before it and the wall after it, and none with

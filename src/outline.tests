@@ -37,7 +37,7 @@ test "a room with one corner moved is judged as the model judges it" (sample: Sa
   var corners = sample.outline().corners
   moved = Int(choice) % corners.size
   for target in model.probes(sample.room()) {
-    corners[moved] = point(Int(target.x / target.w), Int(target.y / target.w))
+    corners[moved] = target.whole_point()
     expect_agreement(corners)
     expect_agreement(corners.reversed())
   }

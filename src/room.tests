@@ -127,7 +127,7 @@ test "a desk may be against any wall or pillar, but not a centimeter beyond" {
 test "a desk is accepted just where the model says that it's in the room" (layout: Layout) {
   room = layout.room()
   for probe in model.probes(room) {
-    desk = point(Int(probe.x / probe.w), Int(probe.y / probe.w))
+    desk = probe.whole_point()
     expect (desk_fault(room, desk) is none) == model.is_in_room(room, model.probe_at(desk))
   }
 }

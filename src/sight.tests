@@ -36,7 +36,7 @@ test "a view has exactly the points that the model sees" (layout: Layout, choice
   mesh = Mesh(layout.room())
   targets = probes(mesh.room)
   near = targets[Int(choice) % targets.size]
-  eye = point(Int(near.x / near.w), Int(near.y / near.w))
+  eye = near.whole_point()
   view = view_from(mesh, eye) else {
     expect not model.is_in_room(mesh.room, probe_at(eye))
     return

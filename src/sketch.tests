@@ -90,22 +90,20 @@ fn Grid.probe(self, column: Int, row: Int, right: Int = 0, up: Int = 0) -> Probe
 }
 
 // Returns the column and the row of a point, with their fractions.
-fn Grid.position(self, p: Rough) -> (F64, F64) {
+fn Grid.position(self, p: Rough) -> Rough {
   scale = F64(@parts) / F64(@size)
-  ((p.x - F64(@left)) * scale, (F64(@top) - p.y) * scale / 2.0)
+  Rough { x: (p.x - F64(@left)) * scale, y: (F64(@top) - p.y) * scale / 2.0 }
 }
 
 fn Grid.is_nearest(self, column: Int, row: Int, p: Rough) -> Bool {
-  (across, down) = @position(p)
-  max((across - F64(column)).abs(), (down - F64(row)).abs()) < 0.500001
+  Rough { x, y } = @position(p)
+  max((x - F64(column)).abs(), (y - F64(row)).abs()) < 0.500001
 }
 
 // A wall is traced between its rounded ends, so it may be off by a character.
 fn Grid.is_beside(self, column: Int, row: Int, wall: Segment) -> Bool {
-  ((x, y), (to_x, to_y)) = (@position(rough(wall.from)), @position(rough(wall.to)))
-  (dx, dy, right, down) = (to_x - x, to_y - y, F64(column) - x, F64(row) - y)
-  along = ((right * dx + down * dy) / (dx * dx + dy * dy)).clamp(0.0, 1.0)
-  (right - along * dx).hypot(down - along * dy) < 1.5
+  (from, to) = (@position(rough(wall.from)), @position(rough(wall.to)))
+  model.distance_to_segment(Rough { x: F64(column), y: F64(row) }, from, to) < 1.5
 }
 
 fn Grid.is_on(self, column: Int, row: Int, pillar: Outline) -> Bool {
