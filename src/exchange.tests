@@ -1,7 +1,7 @@
 import ./audit
 import ./plane { point }
 import ./room
-import ./samples { BayHall, Layout, Shop, ell, room_of }
+import ./samples { Layout, Shop, ell, hall_with_bays, room_of }
 import ./tiling { Tiling }
 
 fn exchange_posts(mesh: Mesh, edit posts: Crowd) {
@@ -107,8 +107,7 @@ test "exchanges never make a desk spare that was needed" (shop: Shop) {
 
 test "posts spread out around a desk, which stays where it is and is still needed" {
   desk = each(point(50, 0), point(1050, 0), point(2300, 1300))
-  mesh =
-    Mesh(BayHall { bays: 12, turn: 0, is_mirrored: false, first_corner: 0 }.room().with_desk(desk))
+  mesh = Mesh(hall_with_bays(12).with_desk(desk))
   var posts = Crowd(mesh, mesh.corners + [desk])
   posts.drop_spares(mesh)
   var exchanger = Exchanger(mesh, posts)

@@ -1,7 +1,7 @@
 // These tests run the real main on a simulated machine.
 import sim
 import server/scenarios { CommandResult, read_file, run_command, write_file }
-import ./samples { Sample }
+import ./samples { Sample, hall_text, tee_text }
 
 const ell = "0 0\n600 0\n600 200\n200 200\n200 500\n0 500\n"
 
@@ -155,8 +155,6 @@ test "--brief prints the first and last lines, and --svg still saves everything"
   })
 }
 
-const hall = "0 0\n600 0\n600 400\n0 400\n"
-
 fn brief(room: Str, posts: Int) -> CommandResult {
   CommandResult {
     stdout: "The room has {room} of floor.\n"
@@ -166,7 +164,7 @@ fn brief(room: Str, posts: Int) -> CommandResult {
 
 test "rooms with pillars get their minimum" with scenarios {
   with_tool(() => {
-    expect run_command("--brief", input: hall + "box 280 180 320 220\n")
+    expect run_command("--brief", input: hall_text + "box 280 180 320 220\n")
       == brief("4 corners, 1 pillar and 23.84 m²", 2)
 
     write_file(
@@ -201,14 +199,14 @@ test "the example with pillars gets its minimum" with scenarios {
 
 test "a bad layout exits with 1, prints no plan and names its line" with scenarios {
   (input, line) = each(
-    (hall + "pillar\n300 0\n340 40\n260 40\n", 5),
+    (hall_text + "pillar\n300 0\n340 40\n260 40\n", 5),
     (ell + "box 300 300 340 340\n", 7),
-    (hall + "box 280 180 320 220\nbox 100 100 500 300\n", 6),
-    (hall + "box 280 180 320 220\n100 100\n", 6),
+    (hall_text + "box 280 180 320 220\nbox 100 100 500 300\n", 6),
+    (hall_text + "box 280 180 320 220\n100 100\n", 6),
     (ell + "desk 201 201\n", 7),
-    (hall + "box 280 180 320 220\ndesk 281 200\n", 6),
-    (hall + "desk 100 100\ndesk 500 300\n", 6),
-    (hall + "desk 100\n", 5),
+    (hall_text + "box 280 180 320 220\ndesk 281 200\n", 6),
+    (hall_text + "desk 100 100\ndesk 500 300\n", 6),
+    (hall_text + "desk 100\n", 5),
   )
   with_tool(() => {
     refused = run_command("", input: input)
@@ -218,7 +216,8 @@ test "a bad layout exits with 1, prints no plan and names its line" with scenari
 }
 
 test "--svg doesn't overwrite an outline with pillars, even misplaced ones" with scenarios {
-  layout = hall + each("box 1 1 9 9", "pillar\n1 1\n9 1\n1 9", "box 0 0 9 9", "box 1 1", "pillar")
+  layout =
+    hall_text + each("box 1 1 9 9", "pillar\n1 1\n9 1\n1 9", "box 0 0 9 9", "box 1 1", "pillar")
   with_tool(() => {
     write_file("layout.txt", layout)
     expect run_command("ell.txt --svg layout.txt") == svg_refusal
@@ -227,7 +226,8 @@ test "--svg doesn't overwrite an outline with pillars, even misplaced ones" with
 }
 
 test "nor one with a desk, even a bad one" with scenarios {
-  layout = hall + each("desk 1 1", "box 1 1 9 9\ndesk 0 0", "desk -1 0", "desk", "desk 1 1\n5 5")
+  layout =
+    hall_text + each("desk 1 1", "box 1 1 9 9\ndesk 0 0", "desk -1 0", "desk", "desk 1 1\n5 5")
   with_tool(() => {
     write_file("layout.txt", layout)
     expect run_command("ell.txt --svg layout.txt") == svg_refusal
@@ -236,9 +236,9 @@ test "nor one with a desk, even a bad one" with scenarios {
 }
 
 test "nor one with a slip in it, nor notes of measurements" with scenarios {
-  (slip, notes) = (hall + "Desk 300 0\n", "north wall 600, east wall 400\n")
+  (slip, notes) = (hall_text + "Desk 300 0\n", "north wall 600, east wall 400\n")
   with_tool(() => {
-    write_file("hall.txt", hall)
+    write_file("hall.txt", hall_text)
     write_file("shop.txt", slip)
     expect run_command("hall.txt --brief --svg shop.txt") == svg_refusal
     expect read_file("shop.txt") == slip
@@ -246,20 +246,21 @@ test "nor one with a slip in it, nor notes of measurements" with scenarios {
     expect reread.exit_code == 1 and reread.stdout == "" and reread.stderr.contains("line 5")
 
     write_file("walls.txt", notes)
-    expect run_command("--brief --svg walls.txt", input: hall) == svg_refusal
+    expect run_command("--brief --svg walls.txt", input: hall_text) == svg_refusal
     expect read_file("walls.txt") == notes
   })
 }
 
 test "--svg replaces a file just if it's empty or begins with <svg" (rest: List<u8>)
     with scenarios {
-  start = each("", "<svg", "<svg width='10' height='10'>\n</svg>\n", "<sv", "<SVG", " <svg", hall)
+  start =
+    each("", "<svg", "<svg width='10' height='10'>\n</svg>\n", "<sv", "<SVG", " <svg", hall_text)
   contents = concat([start, rest])
   with_tool(() => {
     write_file("plan.svg", contents)
-    run = run_command("--brief --svg plan.svg", input: hall)
+    run = run_command("--brief --svg plan.svg", input: hall_text)
     if contents.is_empty() or contents.starts_with("<svg") {
-      expect run == run_command("--brief", input: hall)
+      expect run == run_command("--brief", input: hall_text)
       expect read_file("plan.svg") is some(svg) and svg.contains("Post 1 at ")
     } else {
       expect run == svg_refusal
@@ -274,7 +275,7 @@ test "--svg doesn't overwrite a layout that's saved during the search" with scen
     (run, _) = sim.pause_at_file_operation(
       2,
       1m,
-      () => run_command("--svg new.txt", input: hall),
+      () => run_command("--svg new.txt", input: hall_text),
       _ => write_file("new.txt", ell),
     )
 
@@ -292,15 +293,15 @@ fn brief_with_desk(room: Str, posts: Str) -> CommandResult {
 
 test "rooms with a desk get their minimum" with scenarios {
   with_tool(() => {
-    expect run_command("--brief", input: hall + "desk 300 0\n")
+    expect run_command("--brief", input: hall_text + "desk 300 0\n")
       == brief_with_desk("4 corners and 24.00 m²", "1 post")
-    expect run_command("", input: hall + "desk 300 0\n").stdout
+    expect run_command("", input: hall_text + "desk 300 0\n").stdout
       .contains("\nPost 1 is at the desk, (300, 0), and sees 24.00 m².\n")
 
     write_file("shop.txt", ell + "desk 137 61  # by the door\n\n# end\n")
     expect run_command("shop.txt --brief") == brief_with_desk("6 corners and 18.00 m²", "1 post")
 
-    expect run_command("--brief", input: hall + "box 280 180 320 220\ndesk 50 50\n")
+    expect run_command("--brief", input: hall_text + "box 280 180 320 220\ndesk 50 50\n")
       == brief_with_desk("4 corners, 1 pillar and 23.84 m²", "2 posts")
 
     u = "-450 -100\n450 -100\n450 500\n250 500\n250 100\n-250 100\n-250 500\n-450 500\n"
@@ -310,7 +311,7 @@ test "rooms with a desk get their minimum" with scenarios {
 }
 
 test "a desk that would cost extra volunteers gets no post, and isn't counted" with scenarios {
-  input = "-432 -358\n1323 -358\n1323 0\n381 0\n381 1034\n0 1034\n0 179\n-432 179\ndesk -60 111\n"
+  input = tee_text + "desk -60 111\n"
   verdict = "The whole floor is seen from 1 post, not counting the desk, and that is the minimum."
   with_tool(() => {
     expect run_command("--brief", input: input)
@@ -338,7 +339,7 @@ test "a desk at one of the plan's own posts adds none" with scenarios {
     expect run_command("--brief", input: layout + "desk 36 260\n")
       == brief_with_desk("4 corners, 4 pillars and 1.44 m²", "3 posts")
 
-    boxes = hall + "box 100 50 200 150\nbox 300 250 310 350\nbox 350 200 450 210\n"
+    boxes = hall_text + "box 100 50 200 150\nbox 300 250 310 350\nbox 350 200 450 210\n"
     plain = run_command("", input: boxes).stdout
     expect plain.contains(" is at (310, 240), ") and plain.contains("from 3 posts, ")
     expect run_command("--brief", input: boxes + "desk 310 240\n").stdout

@@ -1,7 +1,7 @@
 import ./bound { Packing }
 import ./model { Probe, probe_at, probes }
 import ./plane { point }
-import ./samples { BayHall, Degrees, Layout, Shop, box_of, comb, hall, room_of }
+import ./samples { BayHall, Degrees, Layout, Shop, box_of, comb, hall, hall_with_bays, room_of }
 
 test "by the model, posts are in the room, see all of it, and are each needed" (layout: Layout) {
   room = layout.room()
@@ -32,7 +32,7 @@ test "a desk at any post of the plan without it has its post, and adds none" (la
 }
 
 test "so does one at any post of a hall with bays" (turn: Degrees) {
-  check_desk_at_each_post(BayHall { bays: 6, turn, is_mirrored: false, first_corner: 0 }.room())
+  check_desk_at_each_post(hall_with_bays(6, turn))
 }
 
 fn check_desk_at_each_post(room: Room) {
@@ -118,8 +118,7 @@ test "whichever way a hall faces, each post but one looks after two bays" (bay_h
 test "12 bays get no more than 7 posts, and 20 no more than 11" {
   (bays, enough) = each((12, 7), (20, 11))
   turn = each(0, 90, 180, 270)
-  room = BayHall { bays, turn, is_mirrored: false, first_corner: 0 }.room()
-  expect Plan(room).posts.size <= enough
+  expect Plan(hall_with_bays(bays, turn)).posts.size <= enough
 }
 
 test "even the smallest pillar takes a second post" {

@@ -1,7 +1,7 @@
 import ./drawing { drawing }
 import ./plane { point }
 import ./room { parse }
-import ./samples { Layout, Shop, arcade, comb, ell, pinwheel }
+import ./samples { Layout, Shop, arcade, comb, ell, pinwheel, tee_text }
 
 test "a count that matches the lower bound is called the minimum" {
   expect verdict(Plan(comb(3))) == "The whole floor is seen from 3 posts, and that is the minimum."
@@ -119,7 +119,7 @@ const no_post_line = "The desk gets no post, since every plan that was found "
   + "either left it spare or took more other posts."
 
 test "if the desk gets no post, the rest of the report is that of the layout without it" {
-  room = parse("-432 -358\n1323 -358\n1323 0\n381 0\n381 1034\n0 1034\n0 179\n-432 179")
+  room = parse(tee_text)
   text = report(Plan(room.with_desk(point(-60, 111))), has_maps: true)
   expect text.lines()[3] == no_post_line
   expect text.replace("{no_post_line}\n", "").replace(", not counting the desk", "")

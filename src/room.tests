@@ -1,7 +1,7 @@
 import random
 import ./model
 import ./plane { point }
-import ./samples { Layout, Sample, box_of, ell, hall, outline_of, random_pillar }
+import ./samples { Layout, Sample, box_of, ell, hall, hall_text, outline_of, random_pillar }
 
 fn refusal(text: Str) -> Text {
   _ = parse(text) catch e { return "{e}" }
@@ -132,11 +132,9 @@ test "a desk is accepted just where the model says that it's in the room" (layou
   }
 }
 
-const four_walls = "0 0\n600 0\n600 400\n0 400\n"
-
 test "reads both forms of pillar, with comments, by the room's rules for corners" {
   room = parse(
-    four_walls
+    hall_text
       + " pillar# slanted\r\n10, 10\n\n# its tip\n10 +30\n30 10\n10 10\n\tbox 90  50\t50 +90 # a plinth"
   )
   expect room.pillars.map(pillar => pillar.corners) == [
@@ -147,36 +145,36 @@ test "reads both forms of pillar, with comments, by the room's rules for corners
 
 test "a box is given by any two opposite corners" {
   box = each("1 2 3 5", "3 5 1 2", "1 5 3 2", "3 2 1 5")
-  expect Set.of(parse("{four_walls}box {box}").pillars[0].corners)
+  expect Set.of(parse("{hall_text}box {box}").pillars[0].corners)
     == Set.of(box_of(1, 2, 3, 5).corners)
 }
 
 test "a malformed line among the pillars is refused by its own number" {
   box = each("box", "box 1 2 3", "box 1 2 3 4 5", "box 1, 2, 3, 4", "box 1 2 3 4.5", "box a b c d")
-  expect refusal("{four_walls}box 7 7 9 9\n{box}")
+  expect refusal("{hall_text}box 7 7 9 9\n{box}")
     == "line 6: expected two opposite corners in whole centimeters, such as box 280 180 320 220"
-  expect refusal(four_walls + "pillar 1 1") == "line 5: a pillar's corners go on the lines below it"
-  expect refusal(four_walls + "pillar\n1 1\n1 x")
+  expect refusal(hall_text + "pillar 1 1") == "line 5: a pillar's corners go on the lines below it"
+  expect refusal(hall_text + "pillar\n1 1\n1 x")
     == "line 7: expected x and y in whole centimeters, such as 250 400"
-  expect refusal(four_walls + "box 7 7 9 9\n\n# next\n100 100")
+  expect refusal(hall_text + "box 7 7 9 9\n\n# next\n100 100")
     == "line 8: a box is complete, so only pillar, box or desk can follow it"
-  expect refusal(four_walls + "box 1 1 2 10000001")
+  expect refusal(hall_text + "box 1 1 2 10000001")
     == "line 5: a corner can't be beyond 10,000,000 cm"
 }
 
 test "a pillar's own shape is refused by the line that starts it" {
-  expect refusal(four_walls + each("pillar", "pillar\nbox 1 1 2 2", "pillar\n1 1\n2 2\n1 1"))
+  expect refusal(hall_text + each("pillar", "pillar\nbox 1 1 2 2", "pillar\n1 1\n2 2\n1 1"))
     == "line 5: a pillar needs at least 3 corners"
-  expect refusal(four_walls + "pillar\n1 1\n5 1\n5 1\n1 5")
+  expect refusal(hall_text + "pillar\n1 1\n5 1\n5 1\n1 5")
     == "line 5: the corner (5, 1) is listed twice"
-  expect refusal(four_walls + "pillar\n1 1\n5 5\n5 1\n1 5")
+  expect refusal(hall_text + "pillar\n1 1\n5 5\n5 1\n1 5")
     == "line 5: the wall from (1, 1) to (5, 5) runs into the wall from (5, 1) to (1, 5)"
-  expect refusal(four_walls + each("box 1 1 1 5", "box 1 1 5 1", "box 1 1 1 1"))
+  expect refusal(hall_text + each("box 1 1 1 5", "box 1 1 5 1", "box 1 1 1 1"))
     == "line 5: a box needs both width and depth"
 }
 
 test "a misplaced pillar is refused by its line, and a clash by both" {
-  start = four_walls + "box 1 1 9 9\nbox 20 20 50 50\n\n"
+  start = hall_text + "box 1 1 9 9\nbox 20 20 50 50\n\n"
   expect refusal(start + "pillar\n300 0\n340 40\n260 40")
     == "line 8: this pillar touches or crosses the wall from (0, 0) to (600, 0), so draw the two as one shape"
   expect refusal(start + "box 50 50 60 60")
@@ -189,7 +187,7 @@ test "a misplaced pillar is refused by its line, and a clash by both" {
 }
 
 test "pillars alone are no room" {
-  expect refusal(each("box 1 1 2 2", "pillar\n" + four_walls)) == "a room needs at least 3 corners"
+  expect refusal(each("box 1 1 2 2", "pillar\n" + hall_text)) == "a room needs at least 3 corners"
 }
 
 test "a layout that's written out is read back the same" (layout: Layout) {
@@ -201,18 +199,18 @@ test "a layout that's written out is read back the same" (layout: Layout) {
 
 test "no text after a room crashes the reader" (start: u8, text: Text) {
   keyword = ["", "box ", "pillar\n", "box 1 1 2 2\n", "desk ", "desk 1 1\n"][Int(start) % 6]
-  expect not refusal(four_walls + keyword + text).is_empty()
+  expect not refusal(hall_text + keyword + text).is_empty()
 }
 
 test "reads a desk after the corners or either form of pillar, and changes nothing else" {
-  layout = four_walls + each("", "box 1 1 9 9\n", "pillar\n1 1\n9 1\n1 9\n")
+  layout = hall_text + each("", "box 1 1 9 9\n", "pillar\n1 1\n9 1\n1 9\n")
   desk = each("desk 137 61", "\n# sales\n\tdesk  +137\t61# by the door\r\n\r\n# end\n")
   expect parse(layout + desk) == parse(layout).with_desk(point(137, 61))
 }
 
 test "a malformed desk is refused by its line" {
   desk = each("desk", "desk 1", "desk 1 2 3", "desk 1, 2", "desk 1,2", "desk 1 2.5", "desk a b")
-  expect refusal(four_walls + desk)
+  expect refusal(hall_text + desk)
     == "line 5: expected the desk's x and y in whole centimeters, such as desk 250 400"
 }
 
@@ -225,14 +223,14 @@ test "takes a desk up to the limit, and none beyond it" {
 
 test "whatever follows the desk is refused by its own line" {
   more = each("5 5", "pillar\n1 1\n9 1\n1 9", "box 1 1 9 9", "desk 50 50", "desk 7 7", "chair")
-  expect refusal("{four_walls}desk 50 50\n\n{more}")
+  expect refusal("{hall_text}desk 50 50\n\n{more}")
     == "line 7: no corner, pillar or second desk can follow the desk at line 5"
-  expect refusal("desk 50 50\n" + four_walls)
+  expect refusal("desk 50 50\n" + hall_text)
     == "line 2: no corner, pillar or second desk can follow the desk at line 1"
 }
 
 test "a misplaced desk is refused by its line, with that of the pillar that it's in" {
-  start = four_walls + "box 1 1 9 9\nbox 20 20 50 50\n\n"
+  start = hall_text + "box 1 1 9 9\nbox 20 20 50 50\n\n"
   expect refusal(start + "desk 601 0") == "line 8: the desk is outside the room"
   expect refusal(start + "desk 21 21") == "line 8: the desk is inside the pillar at line 6"
 }

@@ -21,6 +21,11 @@ pub fn hall(pillars: [Outline]) -> Room {
   room_of([(0, 0), (600, 0), (600, 400), (0, 400)], pillars)
 }
 
+pub const hall_text = "0 0\n600 0\n600 400\n0 400\n"
+
+// An uneven T, which one post sees all of. A desk at (-60, 111) would cost extra volunteers.
+pub const tee_text = "-432 -358\n1323 -358\n1323 0\n381 0\n381 1034\n0 1034\n0 179\n-432 179\n"
+
 pub fn ell() -> Room {
   room_of([(0, 0), (600, 0), (600, 200), (200, 200), (200, 500), (0, 500)])
 }
@@ -73,6 +78,10 @@ pub fn BayHall.room(self) -> Room {
     (x, y) = (F64(if @is_mirrored { -corner.0 } else { corner.0 }), F64(corner.1))
     (whole(x * cosine - y * sine), whole(x * sine + y * cosine))
   }))
+}
+
+pub fn hall_with_bays(bays: BayCount, turn: Degrees = 0) -> Room {
+  BayHall { bays, turn, is_mirrored: false, first_corner: 0 }.room()
 }
 
 fn whole(cm: F64) -> Int {
