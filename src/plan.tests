@@ -11,7 +11,7 @@ test "by the model, posts are in the room, see all of it, and are each needed" (
   check_by_model(room, plan)
 }
 
-test "so are the posts of a room with a desk, and one that's there is marked" (shop: Shop) {
+test "by the model, a plan with a desk is sound, and marks just a post at the desk" (shop: Shop) {
   room = shop.room()
   plan = Plan(room)
   expect plan.posts.all(post => post.is_at_desk == (post.view.eye == room.desk))
@@ -31,7 +31,7 @@ test "a desk at any post of the plan without it has its post, and adds none" (la
   check_desk_at_each_post(layout.room())
 }
 
-test "so does one at any post of a hall with bays" (turn: Degrees) {
+test "a desk at any post of a hall with bays has its post, and adds none" (turn: Degrees) {
   check_desk_at_each_post(hall_with_bays(6, turn))
 }
 

@@ -10,7 +10,7 @@ grep -qF 'Post 2 at (1000, 0)' plan.svg
 # The same outline gives the same plan, from a pipe too.
 cat room.txt | "$PROGRAM" | diff out -
 
-# The pictures never replace an outline, even by way of a link.
+# The pictures leave alone a file that isn't empty and doesn't begin with <svg, even through a link.
 cp room.txt measured.txt
 ln -s room.txt link.svg
 for target in room.txt link.svg; do
