@@ -1,13 +1,15 @@
 // These tests run the real main on a simulated machine.
 import sim
 import server/scenarios { CommandResult, read_file, run_command, write_file }
-import ./samples { Sample, hall_text, tee_text }
+import ./samples { Sample, hall_text, hall_with_bays, tee_text }
 
 const ell = "0 0\n600 0\n600 200\n200 200\n200 500\n0 500\n"
 
 fn with_tool(scene: fn()) {
   scenarios.run(main, autostart: false, files: [("ell.txt", ell)], scene)
 }
+
+fn outline_text(room: Room) -> Text { room.outline.corners.map(p => "{p.x} {p.y}\n").join("") }
 
 // What --brief prints for a plan that's the minimum.
 fn brief(room: Str, posts: Str) -> CommandResult {
@@ -37,6 +39,16 @@ test "reads a file or standard input" with scenarios {
   with_tool(() => {
     expect run_command("ell.txt --no-maps") == CommandResult { stdout: ell_report }
     expect run_command("", input: ell) == run_command("ell.txt")
+  })
+}
+
+const windows_u_report: Str = embed "golden/windows_u.txt"
+
+test "reads a Windows file whose corners go clockwise and end with the first" with scenarios {
+  input = "\u{feff}# clockwise\r\n0, 0\r\n0, 600\r\n200, 600\r\n200, 200\r\n"
+    + "700, 200\r\n700, 600\r\n900, 600\r\n900, 0\r\n0, 0\r\n"
+  with_tool(() => {
+    expect run_command("--no-maps", input: input) == CommandResult { stdout: windows_u_report }
   })
 }
 
@@ -86,6 +98,16 @@ test "a bad layout exits with 1, prints no plan and names its line" with scenari
   })
 }
 
+test "a malformed line is refused before a bad outline, and that before a pillar" with scenarios {
+  layout = "0 0\n600 400\n600 0\n0 400\nbox 700 0 800 90\n"
+  (input, fault) =
+    each((layout + "desk 1.5 2\n", "line 6: expected the desk's"), (layout, "runs into the wall"))
+  with_tool(() => {
+    refused = run_command("", input: input)
+    expect refused.exit_code == 1 and refused.stdout == "" and refused.stderr.contains(fault)
+  })
+}
+
 // Plans without a desk
 
 const cooperative: [u8] = embed "../examples/cooperative.txt"
@@ -130,6 +152,15 @@ test "a hall with four bays gets its minimum" with scenarios {
     + "400 1000\n300 1000\n300 1300\n200 1300\n200 1000\n100 1000\n100 1300\n0 1300\n"
   with_tool(() => {
     expect run_command("--brief", input: bays) == brief("16 corners and 82.00 m²", "3 posts")
+  })
+}
+
+const twelve_bays_report: Str = embed "golden/twelve_bays.txt"
+
+test "posts are spread out along a hall with twelve bays" with scenarios {
+  input = outline_text(hall_with_bays(12))
+  with_tool(() => {
+    expect run_command("--no-maps", input: input) == CommandResult { stdout: twelve_bays_report }
   })
 }
 
@@ -194,6 +225,15 @@ test "the example with a desk gets its minimum" with scenarios {
   })
 }
 
+const desk_and_pillar_report: Str = embed "golden/desk_and_pillar.txt"
+
+test "a full report names the desk, and has a map for each post" with scenarios {
+  input = "0 0\n1200 0\n1200 300\n0 300\nbox 500 100 700 200\ndesk 60 150\n"
+  with_tool(() => {
+    expect run_command("", input: input) == CommandResult { stdout: desk_and_pillar_report }
+  })
+}
+
 test "a desk that adds only its own post gets it" with scenarios {
   with_tool(() => {
     expect run_command("--brief", input: ell + "desk 550 100\n") == CommandResult {
@@ -203,6 +243,8 @@ test "a desk that adds only its own post gets it" with scenarios {
     }
   })
 }
+
+const desk_among_boxes_report: Str = embed "golden/desk_among_boxes.txt"
 
 test "a desk at one of the plan's own posts adds none" with scenarios {
   layout = "0 240\n150 240\n150 340\n0 340\n"
@@ -217,8 +259,12 @@ test "a desk at one of the plan's own posts adds none" with scenarios {
     expect plain.contains(" is at (310, 240), ") and plain.contains("from 3 posts, ")
     expect run_command("--brief", input: boxes + "desk 310 240\n").stdout
       .contains("from 3 posts, counting the desk, ")
+    expect run_command("--no-maps", input: boxes + "desk 310 240\n")
+      == CommandResult { stdout: desk_among_boxes_report }
   })
 }
+
+const desk_without_post_report: Str = embed "golden/desk_without_post.txt"
 
 test "a desk that would cost extra volunteers gets no post, and isn't counted" with scenarios {
   input = tee_text + "desk -60 111\n"
@@ -226,6 +272,8 @@ test "a desk that would cost extra volunteers gets no post, and isn't counted" w
   with_tool(() => {
     expect run_command("--brief", input: input)
       == brief("8 corners and 109.96 m²", "1 post, not counting the desk")
+    expect run_command("--no-maps", input: input)
+      == CommandResult { stdout: desk_without_post_report }
     expect run_command("--svg plan.svg", input: input).stdout.ends_with("\n{verdict}\n")
     expect read_file("plan.svg") is some(svg) and svg.contains(">{verdict}</text>")
   })
@@ -240,9 +288,11 @@ test "--svg saves the pictures as well" with scenarios {
   })
 }
 
-test "pictures that can't be saved exit with 3" with scenarios {
+test "pictures that can't be saved exit with 3, and no plan is printed" with scenarios {
+  (source, input) = each(("ell.txt", ""), ("", hall_text))
   with_tool(() => {
-    expect run_command("ell.txt --svg nowhere/plan.svg").exit_code == 3
+    run = run_command("{source} --svg nowhere/plan.svg", input: input)
+    expect run.exit_code == 3 and run.stdout == "" and run.stderr.contains("output was lost")
   })
 }
 
@@ -272,7 +322,7 @@ test "--svg replaces a file just if it's empty or begins with <svg" (rest: List<
 }
 
 test "--svg replaces the same files wherever the room comes from" (sample: Sample) with scenarios {
-  outline = sample.room().outline.corners.map(p => "{p.x} {p.y}\n").join("")
+  outline = outline_text(sample.room())
   (source, input) = each(("room.txt", ""), ("ell.txt", ""), ("", outline[..]), ("", ell))
   target = each("room.txt", "./room.txt", "ell.txt", "./ell.txt", "old.svg", "empty.svg", "new.svg")
   with_tool(() => {
