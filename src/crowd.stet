@@ -76,11 +76,21 @@ pub fn Crowd.unseen_without(self, away: [Point], mesh: Mesh, glimpse: Glimpse) -
 
 pub fn Crowd.is_spare(self, mesh: Mesh, eye: Point) -> Bool { @duty(mesh, eye).is_empty() }
 
+// Whether there's a desk, and others see all that's seen from it. Someone has to be at any desk.
+pub fn Crowd.is_desk_spare(self, mesh: Mesh) -> Bool {
+  mesh.room.desk is some(desk) and @is_spare(mesh, desk)
+}
+
+// Returns the people who may be moved or dropped, which is everyone but whoever is at the desk.
+pub fn Crowd.movable(self, mesh: Mesh) -> List<Point> {
+  @views.keys().filter(eye => eye != mesh.room.desk)
+}
+
 // Drops people who have no duty, starting with those who see least. Dropping someone can only add
-// to the others' duties, so one pass leaves nobody spare, other than whoever is at the desk.
+// to the others' duties, so one pass leaves nobody spare who is movable.
 pub fn Crowd.drop_spares(edit self, mesh: Mesh) {
-  by_area = @views.map((eye, view) => (cells.total_area(view.fan), eye)).sorted_by(each => each.0)
-  for (_, eye) in by_area {
-    if eye != mesh.room.desk and @is_spare(mesh, eye) { @remove(eye) }
+  areas = @movable(mesh).map(eye => (cells.total_area(@view(eye).fan), eye))
+  for (_, eye) in areas.sorted_by(each => each.0) {
+    if @is_spare(mesh, eye) { @remove(eye) }
   }
 }

@@ -24,7 +24,7 @@ pub fn Exchanger.new(mesh: Mesh, posts: Crowd) -> Exchanger {
 // Gives each post a turn. Most exchanges save nothing at once, but they shift the other posts'
 // duties, until one point can take over two of them.
 pub fn Exchanger.run_round(edit self, mesh: Mesh, edit posts: Crowd) {
-  var order = movable_posts(mesh, posts)
+  var order = posts.movable(mesh)
   @rng.shuffle(edit order)
   for post in order {
     if posts.views.has(post) { @relieve(mesh, edit posts, post) }
@@ -34,7 +34,7 @@ pub fn Exchanger.run_round(edit self, mesh: Mesh, edit posts: Crowd) {
 // Leaves each post but the desk's with a wide view, and none of those spare.
 pub fn Exchanger.finish(self, mesh: Mesh, edit posts: Crowd) {
   if posts.views.size == 1 { return }  // It sees everything already.
-  for post in movable_posts(mesh, posts) { @widen_view(mesh, edit posts, post) }
+  for post in posts.movable(mesh) { @widen_view(mesh, edit posts, post) }
   posts.drop_spares(mesh)
 }
 
@@ -47,12 +47,11 @@ pub fn Exchanger.spread_out(edit self, mesh: Mesh, edit posts: Crowd) -> Bool {
   var spread = copy posts
   for (across, up) in [(1, 0), (0, 1), (-1, 0), (0, -1)] {
     @finish(mesh, edit spread)
-    row = movable_posts(mesh, spread).sorted_by(post => post.x * across + post.y * up)
+    row = spread.movable(mesh).sorted_by(post => post.x * across + post.y * up)
     for i in 1..row.size { @slide(mesh, edit spread, row[i - 1], toward: row[i]) }
   }
 
-  if spread.views.size >= posts.views.size { return false }
-  if mesh.room.desk is some(desk) and spread.is_spare(mesh, desk) { return false }
+  if spread.views.size >= posts.views.size or spread.is_desk_spare(mesh) { return false }
   posts = spread
   true
 }
@@ -104,7 +103,7 @@ pub fn Exchanger.make_way(edit self, mesh: Mesh, edit posts: Crowd, desk: Point)
 // Exchanges each movable post that sees the spot for some that don't, if there are such points.
 fn Exchanger.hide_from(self, mesh: Mesh, take posts: Crowd, spot: Spot) -> Crowd? {
   hidden = Set.of(@bench.views.keys().filter(eye => not @bench.view(eye).takes_in(spot)))
-  for post in movable_posts(mesh, posts).filter(post => not hidden.has(post)) {
+  for post in posts.movable(mesh).filter(post => not hidden.has(post)) {
     while posts.duty(mesh, post).max_by(patch => patch.cell.area()) is some(patch) {
       // If nobody sees the whole patch, several may see it between them.
       choices = @bench.all_who_see([patch]) + @bench.all_who_glimpse(patch.triangle)
@@ -116,10 +115,6 @@ fn Exchanger.hide_from(self, mesh: Mesh, take posts: Crowd, spot: Spot) -> Crowd
   }
 
   posts
-}
-
-fn movable_posts(mesh: Mesh, posts: Crowd) -> List<Point> {
-  posts.views.keys().filter(post => post != mesh.room.desk)
 }
 
 // Moves a post to a point that sees all of its duty. It prefers one that may see another post's

@@ -13,8 +13,6 @@ pub data Proposal { posts: Crowd, markers: List<View>, count_after_drops: Int }
 
 pub fn Proposal.count(self) -> Int { @posts.views.size }
 
-fn Proposal.needs(self, mesh: Mesh, post: Point) -> Bool { not @posts.is_spare(mesh, post) }
-
 // A desk only gets a post if that isn't spare, and takes no more other posts than having no desk.
 pub fn propose(mesh: Mesh) -> Proposal {
   claim if mesh.room.desk is none { result.count() == search_afresh(mesh).count() }
@@ -23,19 +21,19 @@ pub fn propose(mesh: Mesh) -> Proposal {
   }
 
   var found = search_afresh(mesh)
-  desk = mesh.room.desk else return found
+  if mesh.room.desk is none { return found }
 
   // No plan has fewer posts than there are markers, so this one needs no comparing.
-  if found.needs(mesh, desk) and found.count() == found.markers.size { return found }
+  if not found.posts.is_desk_spare(mesh) and found.count() == found.markers.size { return found }
 
   // A desk sends the search on another course, so the plan without it may be a better start.
   plain = search_afresh(Mesh(mesh.room.without_desk()))
   joined = staff(mesh, plain.posts.views.keys())
-  if not found.needs(mesh, desk) or joined.views.size < found.count() {
+  if found.posts.is_desk_spare(mesh) or joined.views.size < found.count() {
     found.posts = search(mesh, joined).posts
   }
 
-  if not found.needs(mesh, desk) or found.count() > plain.count() + 1 { return plain }
+  if found.posts.is_desk_spare(mesh) or found.count() > plain.count() + 1 { return plain }
   if plain.markers.size > found.markers.size { found.markers = plain.markers }
   found
 }
@@ -60,7 +58,7 @@ fn search(mesh: Mesh, take posts: Crowd) -> Proposal {
   count_after_drops = posts.views.size
   var exchanger = Exchanger(mesh, posts), packing = Packing(mesh)
   close_gap(mesh, edit posts, edit exchanger, edit packing)
-  if mesh.room.desk is some(desk) and posts.is_spare(mesh, desk) {
+  if mesh.room.desk is some(desk) and posts.is_desk_spare(mesh) {
     exchanger.make_way(mesh, edit posts, desk)
     close_gap(mesh, edit posts, edit exchanger, edit packing)
   }
