@@ -50,6 +50,8 @@ test "exchanges keep the floor seen, add no post and leave none spare" (layout: 
   expect posts.views.all((post, _) => not posts.duty(mesh, post).is_empty())
 }
 
+// Spreading out
+
 test "spreading out keeps the floor seen, and either saves a post or moves none" (layout: Layout) {
   mesh = Mesh(layout.room())
   var posts = Crowd(mesh, mesh.corners)
@@ -65,6 +67,18 @@ test "spreading out keeps the floor seen, and either saves a post or moves none"
   expect audit.are_true_views(Tiling(mesh), posts.views.values())
   expect audit.sees_whole_floor(Tiling(mesh), posts.views.values())
 }
+
+test "posts spread out around a desk, which stays where it is and is still needed" {
+  desk = each(point(50, 0), point(1050, 0), point(2300, 1300))
+  mesh = Mesh(hall_with_bays(12).with_desk(desk))
+  var posts = Crowd(mesh, mesh.corners + [desk])
+  posts.drop_spares(mesh)
+  var exchanger = Exchanger(mesh, posts)
+  expect exchanger.spread_out(mesh, edit posts)
+  expect posts.views.has(desk) and not posts.is_spare(mesh, desk)
+}
+
+// The desk's duty
 
 test "a post that sees everything moves to where it leaves the desk some floor" {
   desk = point(600, 0)
@@ -103,14 +117,4 @@ test "exchanges never make a desk spare that was needed" (shop: Shop) {
   was_spare = posts.is_spare(mesh, desk)
   exchange_posts(mesh, edit posts)
   expect was_spare or not posts.is_spare(mesh, desk)
-}
-
-test "posts spread out around a desk, which stays where it is and is still needed" {
-  desk = each(point(50, 0), point(1050, 0), point(2300, 1300))
-  mesh = Mesh(hall_with_bays(12).with_desk(desk))
-  var posts = Crowd(mesh, mesh.corners + [desk])
-  posts.drop_spares(mesh)
-  var exchanger = Exchanger(mesh, posts)
-  expect exchanger.spread_out(mesh, edit posts)
-  expect posts.views.has(desk) and not posts.is_spare(mesh, desk)
 }
