@@ -11,7 +11,7 @@ import ./outline { Outline }
 import ./plane { Point }
 import ./proofs/lower_bound { each_marker_takes_a_person }
 import ./room { Room, walls_in }
-import ./search { Proposal, search_afresh }
+import ./search { Proposal, search_with_desk, search_without_desk }
 import ./sight { View }
 import ./tiling { Tiling }
 
@@ -77,17 +77,20 @@ pub fn Plan.new(take room: Room) -> Plan {
 
   // These two lead to a_desk_adds_at_most_one_post.
   claim if old room.desk is none {
-    search_afresh(Mesh(old room)) returns _
-      and result.posts.size == search_afresh(Mesh(old room)).count()
+    search_without_desk(Mesh(old room)) returns _
+      and result.posts.size == search_without_desk(Mesh(old room)).count()
   }
 
   claim if old room.desk is not none and not result.is_minimum() {
-    result.posts.size <= search_afresh(Mesh((old room).without_desk())).count() + 1
+    result.posts.size <= search_without_desk(Mesh((old room).without_desk())).count() + 1
   }
 
   mesh = Mesh(room)
   first_posts = search.first_posts(mesh)
-  Proposal { posts: crowd, markers, count_after_drops } = search.propose(mesh)
+  Proposal { posts: crowd, markers, count_after_drops } = match mesh.room.desk {
+    some(desk) => search_with_desk(mesh, desk)
+    none => search_without_desk(mesh)
+  }
 
   posts = list_posts(mesh, crowd)
   views = posts.map(post => post.view)

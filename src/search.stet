@@ -1,4 +1,8 @@
 // Searches for few posts and many markers. A plan has whatever it finds audited.
+//
+// This is the search for a room without a desk. desk_search.stet has what a desk adds to it.
+part desk_search
+
 import ./bound { Packing }
 import ./crowd { Crowd }
 import ./exchange { Exchanger }
@@ -13,73 +17,54 @@ pub data Proposal { posts: Crowd, markers: List<View>, count_after_drops: Int }
 
 pub fn Proposal.count(self) -> Int { @posts.views.size }
 
-// A desk only gets a post if that isn't spare, and takes no more other posts than having no desk.
-pub fn propose(mesh: Mesh) -> Proposal {
-  claim if mesh.room.desk is none { result.count() == search_afresh(mesh).count() }
-  claim if mesh.room.desk is not none and result.count() != result.markers.size {
-    result.count() <= search_afresh(Mesh(mesh.room.without_desk())).count() + 1
-  }
-
-  var found = search_afresh(mesh)
-  if mesh.room.desk is none { return found }
-
-  // No plan has fewer posts than there are markers, so this one needs no comparing.
-  if not found.posts.is_desk_spare(mesh) and found.count() == found.markers.size { return found }
-
-  // A desk sends the search on another course, so the plan without it may be a better start.
-  plain = search_afresh(Mesh(mesh.room.without_desk()))
-  joined = staff(mesh, plain.posts.views.keys())
-  if found.posts.is_desk_spare(mesh) or joined.views.size < found.count() {
-    found.posts = search(mesh, joined).posts
-  }
-
-  if found.posts.is_desk_spare(mesh) or found.count() > plain.count() + 1 { return plain }
-  if plain.markers.size > found.markers.size { found.markers = plain.markers }
-  found
-}
-
-pub fn search_afresh(mesh: Mesh) -> Proposal { search(mesh, staff(mesh, first_posts(mesh))) }
-
 pub fn first_posts(mesh: Mesh) -> List<Point> { mesh.corners_colored(mesh.rarest_color()) }
 
-// Puts a post at any desk, and at those of the points that are then still needed.
-fn staff(mesh: Mesh, points: [Point]) -> Crowd {
-  var posts = Crowd(mesh, points)
-  if mesh.room.desk is some(desk) {
-    posts.add(sight.view_from(mesh, desk) else panic("the desk is in the room"))
-  }
+pub fn search_without_desk(mesh: Mesh) -> Proposal {
+  var search = Search(mesh, needed_posts(mesh, first_posts(mesh)))
+  search.close_gap(mesh)
+  search.spread_out(mesh)
+  search.into_proposal()
+}
 
+// Puts a post at each point, and then drops the movable ones that are spare.
+fn needed_posts(mesh: Mesh, points: [Point]) -> Crowd {
+  var posts = Crowd(mesh, points)
   posts.drop_spares(mesh)
   posts
 }
 
-// Improves on posts that see the whole floor. Only a desk's may end up spare.
-fn search(mesh: Mesh, take posts: Crowd) -> Proposal {
-  count_after_drops = posts.views.size
-  var exchanger = Exchanger(mesh, posts), packing = Packing(mesh)
-  close_gap(mesh, edit posts, edit exchanger, edit packing)
-  if mesh.room.desk is some(desk) and posts.is_desk_spare(mesh) {
-    exchanger.make_way(mesh, edit posts, desk)
-    close_gap(mesh, edit posts, edit exchanger, edit packing)
-  }
+// A search that's under way. Its posts always see the whole floor.
+type Search { posts: Crowd, count_after_drops: Int, exchanger: Exchanger, packing: Packing }
 
-  while posts.views.size > packing.count() and exchanger.spread_out(mesh, edit posts) {
-    close_gap(mesh, edit posts, edit exchanger, edit packing)
-  }
-
-  Proposal { posts, markers: packing.markers(), count_after_drops }
+// The spare posts have to have been dropped.
+fn Search.new(mesh: Mesh, take posts: Crowd) -> Search {
+  (count_after_drops, exchanger) = (posts.views.size, Exchanger(mesh, posts))
+  Search { posts, count_after_drops, exchanger, packing: Packing(mesh) }
 }
 
-// Looks for fewer posts and for more markers in turn, until their numbers meet or neither search
-// gets any further.
-fn close_gap(mesh: Mesh, edit posts: Crowd, edit exchanger: Exchanger, edit packing: Packing) {
+// Returns how many more posts than markers there are.
+fn Search.gap(self) -> Int { @posts.views.size - @packing.count() }
+
+// Looks for fewer posts and for more markers in turn, until their numbers meet or neither gets any
+// further.
+fn Search.close_gap(edit self, mesh: Mesh) {
   var idle_rounds = 0
-  while posts.views.size > packing.count() and idle_rounds < patience {
-    gap = posts.views.size - packing.count()
-    exchanger.run_round(mesh, edit posts)
-    if posts.views.size - packing.count() == gap { packing.run_round() }
-    idle_rounds = if posts.views.size - packing.count() < gap { 0 } else { idle_rounds + 1 }
+  while @gap() > 0 and idle_rounds < patience {
+    gap_before = @gap()
+    @exchanger.run_round(mesh, edit @posts)
+    if @gap() == gap_before { @packing.run_round() }
+    idle_rounds = if @gap() < gap_before { 0 } else { idle_rounds + 1 }
   }
 
-  exchanger.finish(mesh, edit posts)
+  @exchanger.finish(mesh, edit @posts)
+}
+
+// Spreads the posts out, and goes on from there, for as long as that saves any.
+fn Search.spread_out(edit self, mesh: Mesh) {
+  while @gap() > 0 and @exchanger.spread_out(mesh, edit @posts) { @close_gap(mesh) }
+}
+
+fn Search.into_proposal(take self) -> Proposal {
+  markers = @packing.markers()
+  Proposal { posts: take @posts, markers, count_after_drops: @count_after_drops }
 }
