@@ -1,6 +1,6 @@
 import ./audit
+import ./layout { parse }
 import ./plane { point }
-import ./room
 import ./samples { Layout, Shop, ell, hall_with_bays, room_of }
 import ./tiling { Tiling }
 
@@ -92,9 +92,7 @@ test "a post that sees everything moves to where it leaves the desk some floor" 
 test "a desk's own floor needn't be right beside it" {
   desk = point(1, 1)
   mesh = Mesh(
-    room.parse(
-      "-1 -1\n0 -4\n0 -2\n4 -2\n3 5\npillar\n3 3\n2 2\n2 3\npillar\n3 0\n2 0\n2 1\ndesk 1 1"
-    )
+    parse("-1 -1\n0 -4\n0 -2\n4 -2\n3 5\npillar\n3 3\n2 2\n2 3\npillar\n3 0\n2 0\n2 1\ndesk 1 1")
   )
   var posts = Crowd(mesh, mesh.corners_colored(mesh.rarest_color()) + [desk])
   posts.drop_spares(mesh)

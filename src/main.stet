@@ -3,6 +3,7 @@ import cli
 import io
 import system
 import ./drawing { drawing }
+import ./layout
 import ./plan { Plan }
 import ./report { brief_report, report }
 import ./room { Room }
@@ -81,7 +82,7 @@ fn save_pictures(path: Path, pictures: Str) {
 fn main() -> u8 {
   options = cli.read<Options>("attendants") catch e { return cli.report(e) }
   input = read_input(options.outline) catch e { return report_error(2, "{e}") }
-  gallery = room.parse(input.utf8_lossy()) catch e { return report_error(1, "{e}") }
+  gallery = layout.parse(input.utf8_lossy()) catch e { return report_error(1, "{e}") }
   write_plan(gallery, options) catch e {
     return match e {
       SvgRefusal(:protected) =>

@@ -1,6 +1,6 @@
 import ./drawing { drawing }
+import ./layout { parse }
 import ./plane { point }
-import ./room { parse }
 import ./samples { Layout, Shop, arcade, comb, ell, pinwheel, tee_text }
 
 test "a count that matches the lower bound is called the minimum" {
