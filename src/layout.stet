@@ -3,18 +3,22 @@ import ./outline { BadOutline, Outline }
 import ./plane { Coordinate, Point, max_coordinate, point }
 import ./room { BadPillar, Misfit, Room }
 
+// A kind of line that has coordinates, and how a refusal speaks of it.
+pub table LineKind | subject: Str | expected: Str {
+  corner           | "a corner"   | "x and y in whole centimeters, such as 250 400"
+  box              | "a corner"   | "two opposite corners in whole centimeters, such as box 280 180 320 220"
+  desk             | "the desk"   | "the desk's x and y in whole centimeters, such as desk 250 400"
+}
+
 pub type BadLayout =
-  | not_a_corner(line: Int)
-  | not_a_box(line: Int)
+  | malformed(line: Int, kind: LineKind)
+  | too_far(line: Int, kind: LineKind)
   | more_after_pillar(line: Int)
   | corner_after_box(line: Int)
-  | too_far(line: Int)
   | bad_room(BadOutline)
   | bad_pillar(line: Int, fault: BadOutline)
   | flat_box(line: Int)
   | misplaced(BadPillar, starts: List<Int>)  // with the line that starts each pillar
-  | not_a_desk(line: Int)
-  | desk_too_far(line: Int)
   | more_after_desk(line: Int, desk_line: Int)
   | desk_outside_room(line: Int)
   | desk_inside_pillar(line: Int, pillar_line: Int)
@@ -22,21 +26,17 @@ pub type BadLayout =
 pub BadLayout is Shown {
   fn text(self) -> Text {
     match self {
-      :not_a_corner(line) => "line {line}: expected x and y in whole centimeters, such as 250 400"
-      :not_a_box(line) => "line {line}: expected two opposite corners in whole centimeters, such as box 280 180 320 220"
+      :malformed(line, kind) => "line {line}: expected {kind.expected}"
+      :too_far(line, kind) =>
+        "line {line}: {kind.subject} can't be beyond {max_coordinate.with_commas()} cm"
       :more_after_pillar(line) => "line {line}: a pillar's corners go on the lines below it"
       :corner_after_box(line) =>
         "line {line}: a box is complete, so only pillar, box or desk can follow it"
-      :too_far(line) => "line {line}: a corner can't be beyond {max_coordinate.with_commas()} cm"
       :bad_room(fault) => fault.message("a room")
       :bad_pillar(line, fault) => "line {line}: {fault.message("a pillar")}"
       :flat_box(line) => "line {line}: a box needs both width and depth"
       :misplaced(bad, starts) =>
         "line {starts[bad.pillar]}: this pillar {misfit_text(bad.misfit, starts)}"
-      :not_a_desk(line) =>
-        "line {line}: expected the desk's x and y in whole centimeters, such as desk 250 400"
-      :desk_too_far(line) =>
-        "line {line}: the desk can't be beyond {max_coordinate.with_commas()} cm"
       :more_after_desk(line, desk_line) =>
         "line {line}: no corner, pillar or second desk can follow the desk at line {desk_line}"
       :desk_outside_room(line) => "line {line}: the desk is outside the room"
@@ -130,42 +130,32 @@ fn Draft.outline(self) -> Outline {
 }
 
 fn parse_box(fields: [Str], line: Int) -> List<Point> {
-  numbers = fields.map(field => parse_coordinate(field, line)) catch :not_a_corner(_) {
-    fail BadLayout.not_a_box(line)
-  }
-
-  [x, y, to_x, to_y] = numbers else fail BadLayout.not_a_box(line)
+  numbers = fields.map(field => parse_coordinate(field, line, :box))
+  [x, y, to_x, to_y] = numbers else fail BadLayout.malformed(line, :box)
   [point(x, y), point(to_x, y), point(to_x, to_y), point(x, to_y)]
 }
 
 // Returns the desk and its line's number. If there are lines, the first has to start with `desk`.
 fn parse_desk(lines: [Line]) -> (Point, Int)? {
   Line { number, content } = try lines.first()
-  numbers = content.words().list()[1..].map(field => parse_coordinate(field, number)) catch e {
-    fail if e is :too_far(_) {
-      BadLayout.desk_too_far(number)
-    } else {
-      BadLayout.not_a_desk(number)
-    }
-  }
-
-  [x, y] = numbers else fail BadLayout.not_a_desk(number)
+  numbers = content.words().list()[1..].map(field => parse_coordinate(field, number, :desk))
+  [x, y] = numbers else fail BadLayout.malformed(number, :desk)
   if lines.get(1) is some(next) { fail BadLayout.more_after_desk(next.number, number) }
   (point(x, y), number)
 }
 
 fn parse_corner(content: Str, line: Int) -> Point {
   fields = if content.has(',') { content.split(',').list() } else { content.words().list() }
-  [x, y] = fields else fail BadLayout.not_a_corner(line)
-  Point { x: parse_coordinate(x.trim(), line), y: parse_coordinate(y.trim(), line) }
+  [x, y] = fields else fail BadLayout.malformed(line, :corner)
+  point(parse_coordinate(x.trim(), line, :corner), parse_coordinate(y.trim(), line, :corner))
 }
 
-fn parse_coordinate(field: Str, line: Int) -> Coordinate {
+fn parse_coordinate(field: Str, line: Int, kind: LineKind) -> Coordinate {
   digits = field.strip_prefix("-") else field.trim_prefix("+")
   if digits.is_empty() or not digits.bytes.all(byte => byte.is_digit()) {
-    fail BadLayout.not_a_corner(line)
+    fail BadLayout.malformed(line, kind)
   }
 
-  number = field.to_int() else fail BadLayout.too_far(line)
-  Coordinate.of(number) else fail BadLayout.too_far(line)
+  number = field.to_int() else fail BadLayout.too_far(line, kind)
+  Coordinate.of(number) else fail BadLayout.too_far(line, kind)
 }

@@ -149,6 +149,13 @@ test "takes a desk up to the limit, and none beyond it" {
     == "line 4: the desk can't be beyond 10,000,000 cm"
 }
 
+test "a box's or a desk's numbers are read before they're counted, and a corner's after" {
+  expect refusal(hall_text + "box 10000001") == "line 5: a corner can't be beyond 10,000,000 cm"
+  expect refusal(hall_text + "desk 10000001") == "line 5: the desk can't be beyond 10,000,000 cm"
+  expect refusal(hall_text + "10000001")
+    == "line 5: expected x and y in whole centimeters, such as 250 400"
+}
+
 test "whatever follows the desk is refused by its own line" {
   more = each("5 5", "pillar\n1 1\n9 1\n1 9", "box 1 1 9 9", "desk 50 50", "desk 7 7", "chair")
   expect refusal("{hall_text}desk 50 50\n\n{more}")
