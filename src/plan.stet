@@ -120,7 +120,12 @@ pub fn Plan.new(take room: Room) -> Plan {
 
 pub fn Plan.is_minimum(self) -> Bool { @markers.size == @posts.size }
 
-pub fn Plan.has_desk_post(self) -> Bool { @posts.any(post => post.is_at_desk) }
+pub type DeskStatus = absent | with_post(Point) | without_post
+
+pub fn Plan.desk_status(self) -> DeskStatus {
+  desk = @mesh.room.desk else return :absent
+  if @posts.any(post => post.is_at_desk) { :with_post(desk) } else { :without_post }
+}
 
 // No count that's called the minimum can be beaten, and no lower bound is above the true minimum.
 pub proof fn lower_bound_holds(plan: Plan, people: [Place]) {

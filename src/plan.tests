@@ -3,11 +3,13 @@ import ./model { Probe, probe_at, probes }
 import ./plane { point }
 import ./samples { BayHall, Degrees, Layout, Shop, box_of, comb, hall, hall_with_bays, room_of }
 
+fn Plan.has_desk_post(self) -> Bool { @desk_status() is :with_post(_) }
+
 test "by the model, posts are in the room, see all of it, and are each needed" (layout: Layout) {
   room = layout.room()
   plan = Plan(room)
   expect plan.posts.size <= (room.corners().size + 2 * room.pillars.size) / 3
-  expect not plan.has_desk_post()
+  expect plan.desk_status() == :absent and not plan.posts.any(post => post.is_at_desk)
   check_by_model(room, plan)
 }
 

@@ -11,7 +11,7 @@ pub fn report(plan: Plan, has_maps: Bool) -> Text {
     {desk_step(plan)}Dropping spare posts left {plan.count_after_drops}, and exchanging posts left {plan.posts.size}.
 
     """
-  if plan.mesh.room.desk is not none and not plan.has_desk_post() {
+  if plan.desk_status() is :without_post {
     text.add("""
       The desk gets no post, since every plan that was found either left it spare or took more other posts.
 
@@ -47,8 +47,8 @@ fn room_text(room: Room) -> Text {
 
 // Returns a whole line, or nothing if the plan was made without a desk.
 fn desk_step(plan: Plan) -> Text {
-  desk = plan.posts.first_where(post => post.is_at_desk) else return ""
-  if plan.first_posts.has(desk.view.eye) { return "That already includes the desk.\n" }
+  :with_post(desk) = plan.desk_status() else return ""
+  if plan.first_posts.has(desk) { return "That already includes the desk.\n" }
   "Adding the desk made {plan.first_posts.size + 1}.\n"
 }
 
@@ -66,11 +66,13 @@ fn markers_text(plan: Plan) -> Text {
 }
 
 pub fn verdict(plan: Plan) -> Text {
-  var posts = posts_text(plan.posts.size)
-  if plan.mesh.room.desk is not none {
-    posts.add(if plan.has_desk_post() { ", counting the desk" } else { ", not counting the desk" })
+  counting = match plan.desk_status() {
+    :absent => ""
+    :with_post(_) => ", counting the desk"
+    :without_post => ", not counting the desk"
   }
 
+  posts = posts_text(plan.posts.size) + counting
   if plan.is_minimum() {
     return "The whole floor is seen from {posts}, and that is the minimum."
   }
