@@ -2,7 +2,9 @@
 // views on trust.
 part view_audit, duty_audit, pillar_audit, proofs/audit
 
-import ./cells { Cell, HalfPlane, Spot, all_hold, any_holds, holds, left_of, level, subtract }
+import ./cells {
+  Cell, HalfPlane, Spot, all_hold, any_holds, holds, left_of, level, spot_at, subtract,
+}
 import ./meaning {
   Place, are_opposite, backward, bearing, blocks, crossing, is_floor, is_in_room, is_inside,
   is_off_lines, lies_on, outline_walls, pillar_walls, place_of, sees, side, winding,
@@ -174,7 +176,7 @@ pub fn are_all_in_room(walls: [Segment], views: [View]) -> Bool {
 fn can_stand_at(walls: [Segment], p: Point) -> Bool {
   claim result == is_in_room(walls, place_of(p))
 
-  is_on_floor(walls, Spot { x: p.x, y: p.y, w: 1 }) or walls.any(wall => wall.has(p))
+  is_on_floor(walls, spot_at(p)) or walls.any(wall => wall.has(p))
 }
 
 // Whether no two of the views have a point in common.

@@ -207,6 +207,8 @@ fn Cell.carve(self, region: [HalfPlane]) -> List<Cell> {
 // The point (x / w, y / w), which needn't be on a whole centimeter.
 pub data Spot { x: i128, y: i128, w: i128 } where w > 0
 
+pub fn spot_at(p: Point) -> Spot { Spot { x: p.x, y: p.y, w: 1 } }
+
 pub spec fn Spot.place(self) -> Place { Place { x: @x, y: @y, w: @w } }
 
 // A spot prints exactly: as decimals if `w` is a power of ten, and otherwise as fractions.

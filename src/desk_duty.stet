@@ -33,7 +33,7 @@ pub fn Exchanger.make_way(edit self, mesh: Mesh, edit posts: Crowd, desk: Point)
 
   middles =
     posts.view(desk).glimpses.filter_map(glimpse => evidence.middle_spot(glimpse.floor(mesh)))
-  spots: List<Spot> = [Spot { x: desk.x, y: desk.y, w: 1 }] + middles
+  spots: List<Spot> = [spot_at(desk)] + middles
   for spot in spots {
     if @hide_from(mesh, copy posts, spot) is some(hidden) {
       posts = hidden

@@ -76,7 +76,7 @@ fn Panel.html(self, x: Int, y: Int, pillars: Html) -> Html {
 
 fn first_posts_panel(plan: Plan, frame: Frame) -> Panel {
   mesh = plan.mesh
-  triangles = frame.paths(List.filled_by(mesh.triangles.size, i => cells.triangle(mesh.points(i))))
+  triangles = frame.paths(List.filled_by(mesh.triangles.size, i => mesh.floor(i)))
   rarest = mesh.rarest_color()
   var dots = List<Html>()
   for i, corner in mesh.corners {

@@ -2,7 +2,7 @@
 part spreading, desk_duty
 
 import random
-import ./cells { Rough, Spot, rough, total_area }
+import ./cells { Rough, Spot, rough, spot_at, total_area }
 import ./crowd { Crowd, Patch }
 import ./evidence
 import ./mesh { Mesh }

@@ -1,4 +1,5 @@
 // Cuts a room into triangles, and three-colors its corners.
+import ./cells { Cell }
 import ./outline { Outline }
 import ./plane { Point, orientation }
 import ./ring { ring_around }
@@ -37,6 +38,8 @@ pub fn Mesh.points(self, triangle: Int) -> [Point; 3] {
   [a, b, c] = @triangles[triangle].corners
   [@corners[a], @corners[b], @corners[c]]
 }
+
+pub fn Mesh.floor(self, triangle: Int) -> Cell { cells.triangle(@points(triangle)) }
 
 pub fn Mesh.corners_colored(self, color: Color) -> List<Point> {
   var corners = List<Point>()

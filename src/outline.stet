@@ -1,7 +1,7 @@
 // A closed line of walls.
 part proofs/outline
 
-import ./cells { Spot, left_of }
+import ./cells { Spot, left_of, spot_at }
 import ./meaning {
   Place, backward, is_against, is_floor, is_inside, is_outline, keep_apart, lies_on, never_touch,
   outline_walls, pillar_walls, place_of,
@@ -133,7 +133,7 @@ pub fn Outline.touched_wall(self, other: Outline) -> Segment? {
 pub fn Outline.encloses(self, p: Point) -> Bool {
   claim result == is_inside(@corners, place_of(p))
 
-  is_on_floor(@walls(), Spot { x: p.x, y: p.y, w: 1 })
+  is_on_floor(@walls(), spot_at(p))
 }
 
 pub fn Outline.runs_through(self, p: Point) -> Bool {

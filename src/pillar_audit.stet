@@ -60,6 +60,6 @@ pub fn are_all_out_of_pillars(room: Room, views: [View]) -> Bool {
   claim result == every view in views { is_out_of_pillars(room, view.eye) }
 
   views.all(view => room.pillars.all(pillar => {
-    not pillar.encloses(view.eye) or pillar.walls().any(wall => wall.has(view.eye))
+    not pillar.encloses(view.eye) or pillar.runs_through(view.eye)
   }))
 }

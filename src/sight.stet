@@ -86,7 +86,7 @@ fn View.follow(edit self, mesh: Mesh, beam: Beam, edit beams: List<Beam>) {
 }
 
 pub fn Glimpse.floor(self, mesh: Mesh) -> Cell {
-  cells.triangle(mesh.points(@triangle)).intersect(@wedge) else panic("a glimpse has some area")
+  mesh.floor(@triangle).intersect(@wedge) else panic("a glimpse has some area")
 }
 
 // A view is sweeping if it takes in more stretches of wall than this.

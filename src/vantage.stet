@@ -18,7 +18,7 @@ pub fn vantage_points(mesh: Mesh) -> List<Point> {
   for triangle in 0..outlooks.size {
     for _ in 0..tries_per_triangle {
       rng.shuffle(edit outlooks[triangle])
-      floor = cells.triangle(mesh.points(triangle))
+      floor = mesh.floor(triangle)
       points.extend(overlap(floor, outlooks[triangle]).whole_points())
 
       // The best points may leave a desk nothing of its own, so add some that miss one outlook.
@@ -53,8 +53,7 @@ pub fn far_points(mesh: Mesh) -> List<Point> {
 
 // Returns points in each piece of floor that the view leaves out, or on its edge.
 pub fn shadow_points(mesh: Mesh, view: View) -> List<Point> {
-  var shadows: List<List<Cell>> =
-    List.filled_by(mesh.triangles.size, i => [cells.triangle(mesh.points(i))])
+  var shadows: List<List<Cell>> = List.filled_by(mesh.triangles.size, i => [mesh.floor(i)])
   for Glimpse { triangle, wedge } in view.glimpses {
     edit pieces = shadows[triangle]
     pieces = subtract(pieces, wedge)
@@ -74,7 +73,7 @@ fn overlap(take floor: Cell, outlooks: [Outlook]) -> Cell {
 
 // Returns a list for each triangle, without the outlooks that hold all of it.
 fn list_outlooks(mesh: Mesh) -> List<List<Outlook>> {
-  floors = List.filled_by(mesh.triangles.size, i => cells.triangle(mesh.points(i)))
+  floors = List.filled_by(mesh.triangles.size, i => mesh.floor(i))
   var outlooks = List.filled(floors.size, List<Outlook>())
   for (wall, next) in mesh.room.bends() {
     view = sight.view_from(mesh, wall.to) else panic("a corner is in the room")
