@@ -11,6 +11,10 @@ test "reads spaces, commas, signs, comments and Windows files" {
   expect room.area() == 60_000.0
 }
 
+test "a lone CR doesn't end a comment" {
+  expect parse(hall_text + "# a plinth\rbox 1 1 9 9\n") == parse(hall_text)
+}
+
 test "turns a clockwise outline round, and drops a closing corner" {
   expect parse("0 0\n0 3\n4 3\n4 0\n0 0").outline.corners
     == [point(0, 0), point(4, 0), point(4, 3), point(0, 3)]

@@ -193,6 +193,17 @@ test "the example with pillars gets its minimum" with scenarios {
   })
 }
 
+// README.md gives this as a limit.
+test "the order of two boxes can change a count that isn't called the minimum" with scenarios {
+  (wide, thin) = ("box 100 100 150 200\n", "box 50 100 60 200\n")
+  with_tool(() => {
+    expect run_command("--brief", input: hall_text + wide + thin).stdout
+      .contains("from 3 posts, with none to spare.")
+    expect run_command("--brief", input: hall_text + thin + wide)
+      == brief("4 corners, 2 pillars and 23.40 m²", "2 posts")
+  })
+}
+
 // Plans with a desk
 
 test "rooms with a desk get their minimum" with scenarios {
