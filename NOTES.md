@@ -24,16 +24,11 @@ A pillar is also a free-standing display wall. It isn't floor, and its sides are
 9. Adding a desk never adds more than one post, which is its own.
 
 ## Other rules
-- A volunteer is a point, and sees all the way round and at any distance.
-- A post may be on any whole centimeter of the floor or its walls.
 - A line of sight may graze walls and corners on one side. A gap with no width is no line of sight,
   between pillars too.
-- The same layout always gives the same plan.
 - A hall that's 10 m deep, with bays along one side that are 1 m wide, 3 m deep and 1 m apart, gets
   at most one post for every two bays, plus one, whichever way it faces.
-- A corner is at most 10,000,000 cm (100 km) from 0 on each axis. The numbers of corners and pillars
-  have no limit. A room of 40 corners with 20 boxes takes under ten seconds.
-- Only LF and CR LF end a line.
+- A room of 40 corners with 20 boxes takes under ten seconds.
 - The room's outline, or a pillar's, may repeat its first corner at the end, and may have corners in
   the middle of a straight wall. Any other repeated corner is refused.
 - `pillar`, `box` and `desk` are in lower case, and a box's or a desk's numbers have no commas.

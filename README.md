@@ -1,21 +1,22 @@
 # attendants
 
-Chooses a few posts from which volunteers see the whole floor of a gallery, and shows that none of
-them is spare. It cuts the room into triangles, three-colors the corners for a first set of posts,
-and then drops and exchanges posts, checking the coverage exactly.
+This command works out where volunteers should stand so that, between them, they see the whole floor
+of a gallery. It's meant for an oddly shaped room that has few volunteers to look after it.
 
-## Running it
+A **post** is a place where one volunteer stands. You give the command the room's layout, and it
+answers with a plan that has a few posts. It shows what each volunteer sees, and which floor goes
+unseen while that person takes a break, so you can tell that nobody is spare. It treats a volunteer
+as a point, who sees all the way round and at any distance. A post may be on any whole centimeter of
+the floor or its walls.
 
-Build it with `stet build`, which writes tmp/main.
+## Making a plan
 
-    tmp/main examples/cooperative.txt                  # the plan, with a map for each post
-    tmp/main examples/cooperative.txt --svg tmp/plan.svg --no-maps
-    printf '0 0\n600 0\n600 200\n200 200\n200 500\n0 500\n' | tmp/main
+From the top of this project, build the program and run it on the example of a winding room:
 
-An outline has one corner on each line, as `x y` or `x, y` in whole centimeters, in order round the
-room in either direction. `#` starts a comment. The y axis points up.
+    stet build
+    tmp/main examples/cooperative.txt --no-maps
 
-The second command prints this:
+The second command prints this report:
 
     The room has 28 corners and 153.92 m² of floor.
     Cutting it into triangles and three-coloring the corners gave 9 posts.
@@ -41,27 +42,28 @@ The second command prints this:
 
     The whole floor is seen from 4 posts, and that is the minimum.
 
-- **Each post** comes with a spot that only it sees, and a map of its view and of the floor that
-  goes unseen during its break.
-- **Markers** are points of which nobody can see two at once, wherever they stand, so each takes a
-  post of its own. If there are fewer markers than posts, the report gives both numbers and doesn't
-  say "minimum". The plan may still be the best one.
-- **`--svg`** saves a sheet of pictures for a browser: the colored triangles, the plan, the markers'
-  views, and each volunteer's view and break. It replaces an ordinary file only if that's empty or
-  begins with `<svg`. For any other, it exits with 2, prints no plan and leaves the file alone. It
-  looks before the search, and again when the pictures are ready to be saved.
-- **`--brief`** prints only the report's first and last lines, for comparing layouts. The plan is
-  the same, and `--svg` still saves everything.
+The report has three parts.
 
-It exits with 1 for a layout that's refused, 2 for a wrong option or input that can't be read, and 3
-if output can't be written. A closed pipe, as with `| head`, ends it quietly with 141.
+- **The first lines say how the posts were found.** The program cuts the room into triangles, and
+  colors the corners so that every triangle has one of each of three colors. The corners of the
+  rarest color see every triangle, so they are the first posts. It then drops the posts that are
+  spare, and exchanges others for better places, checking exactly that the whole floor stays seen.
+- **Each post comes with a spot that only it sees,** which shows that it's needed.
+- **The last lines say whether fewer people could do.** Markers are points of which nobody can see
+  two at once, wherever they stand, so each takes a post of its own. The count is called the minimum
+  if there are as many markers as posts. If there are fewer markers, the report gives both numbers,
+  and the plan may or may not be the best one.
 
-A room of 100 corners takes about a tenth of a second, and one of 1,000 usually a few seconds,
-though a deep hall with 250 bays takes 20. If the corners are mostly in sight of each other, 500 can
-take 20 seconds, and 3,000 several minutes and about 1 GB. A round hall of 10,000 takes about two
-minutes and 12 GB.
+## Describing your own room
 
-## Pillars and display walls
+A layout is a text file. It begins with the room's outline, which has one corner on each line, as
+`x y` or `x, y` in whole centimeters. List the corners in order round the room, in either direction.
+The y axis points up, and `#` starts a comment. If you name no file, the layout is read from
+standard input, so this plans an L-shaped room:
+
+    printf '0 0\n600 0\n600 200\n200 200\n200 500\n0 500\n' | tmp/main
+
+### Pillars and display walls
 
 Any number of these can follow the room's corners, and both are called pillars. This is
 examples/show.txt:
@@ -116,11 +118,7 @@ A pillar has to be inside the room and outside every other pillar, though it may
 of a U-shaped one. It can't touch a wall or another pillar, even at one point, so draw two that
 touch as one shape. A refusal names the line that starts the pillar, or both lines if two clash.
 
-A room of 40 corners takes up to a second with 20 boxes, about 5 seconds and 1 GB with 100, and up
-to half a minute and 2.5 GB with 400. Where many pillars stand in the open, the lower bound is often
-well below the count.
-
-## A sales desk
+### A sales desk
 
 A layout may end with one line `desk X Y`, which says where the person at the desk sits. That may be
 on the floor, or right against a wall or a pillar. The desk takes up no floor and blocks no sight.
@@ -167,19 +165,67 @@ without its `desk` line. A desk that's exactly at one of that plan's posts has i
 count doesn't rise at all.
 
 If the search finds no such plan that needs the desk, the desk gets no post, and the posts are those
-of the layout without it. That happened to about 3% of desks in random layouts. The full report says
-so, and why, and the last line and the pictures' heading read like this:
+of the layout without it. The full report says so, and why, and the last line and the pictures'
+heading read like this:
 
     The whole floor is seen from 1 post, not counting the desk, and that is the minimum.
 
-A desk can make the search a few times slower: up to 3 seconds for 40 corners with 20 boxes, and 100
-seconds for the deep hall with 250 bays. The largest slowdown in trials was 25 times, to 40 seconds,
-for a narrow corridor with 250 bays.
+## Options and exit codes
+
+By default, the report has a map for each post, which shows its view and the floor that goes unseen
+during its break.
+
+- **`--no-maps`** leaves the maps out.
+- **`--brief`** prints only the report's first and last lines, for comparing layouts (but see
+  "Limits"). The plan is the same, and `--svg` still saves everything.
+- **`--svg FILE`** also saves a sheet of pictures for a browser. They show the colored triangles,
+  the plan, the markers' views, and each volunteer's view and break. It replaces an ordinary file
+  only if that's empty or begins with `<svg`. For any other, it exits with 2, prints no plan and
+  leaves the file alone. It looks at the file before the search, and again when the pictures are
+  ready to be saved.
+
+The program exits with 1 for a layout that's refused, 2 for a wrong option or input that can't be
+read, and 3 if output can't be written. A closed pipe, as with `| head`, ends it quietly with 141.
+
+## Limits
+
+- **The order of a layout's lines can change a count that isn't called the minimum,** though the
+  same file always gets the same plan. This matters when you compare layouts by `--brief`. The room
+  `0 0`, `600 0`, `600 400`, `0 400` with `box 100 100 150 200` and `box 50 100 60 200` gets 3
+  posts, and it gets 2 with the boxes swapped.
+- **`--svg out > out` loses the report,** with no warning, because the pictures replace the file
+  that it's going to. Give the two different names.
+- **A lone CR doesn't end a comment,** since only LF and CR LF end a line. In a file with mixed line
+  ends, a `box` after one is skipped with no warning, and the plan sees through it.
+- Where many pillars stand in the open, the lower bound is often well below the count.
+- A corner can be at most 10,000,000 cm (100 km) from 0 on each axis. The numbers of corners and
+  pillars have no limit, other than time and memory.
+
+## Time and memory
+
+A room like the examples takes well under a second. Time and memory grow quickly with the number of
+corners and pillars, and a desk can take up to three searches in place of one. These rough figures
+are from one Linux machine with four cores, with maps and `--svg`. test/large.sh has the recipe for
+each shape, and the larger sizes only change its counts.
+
+| Layout | Time | Memory |
+|-|-:|-:|
+| A comb of 750 corners | 2 s | 0.3 GB |
+| A round hall of 1,000 corners | 1.5 s | 0.3 GB |
+| The same, with a desk | 6 s | 0.5 GB |
+| A hall of 40 corners with 20 boxes | 0.6 s | 0.15 GB |
+| The same, with a desk | 2 s | 0.25 GB |
+| A hall of 40 corners with 100 boxes | 5 s | 1.1 GB |
+| A hall of 40 corners with 400 boxes | 18 s | 2.6 GB |
+| A hall with 100 bays | 3.5 s | 0.15 GB |
+| A hall with 250 bays | 23 s | 0.7 GB |
+| The same, with a desk at (0, 0) | 55 s | 0.7 GB |
 
 ## What's proved
 
-The claims are in src/outline.stet, src/room.stet, src/plan.stet and src/main.stet, and their terms
-for walls, floor and sight in src/meaning.stet. A pillar's sides count as walls.
+What's proved holds for every input, and `stet prove --thorough` checks the proofs. The claims are
+in src/outline.stet, src/room.stet, src/plan.stet and src/main.stet, and their terms for walls,
+floor and sight are in src/meaning.stet. A pillar's sides count as walls.
 
 **A list of corners is accepted as a room's or a pillar's outline just if** it has three corners or
 more, and never crosses or touches itself. The outline then has those same corners, in one direction
@@ -217,7 +263,7 @@ itself, and needs no check.
 **Pictures are only saved if `--svg`'s file passed a check after they were drawn,** and no other
 file is written. That this check passes just the right files is only tested.
 
-Where these stop:
+The proofs have these limits:
 
 - If there are fewer markers than posts, nothing is proved about how close the count is to the
   fewest. A plan in which nobody is spare may still have many more posts than the best one.
@@ -235,21 +281,24 @@ Where these stop:
 
 ## What's only tested
 
-- That the search always finds a plan that passes the check, that its colors are right, and that
-  without a desk it ends with no more posts than a third of the corners, counting the pillars'
-  corners and two more for each pillar.
-- That a hall with bays gets no more posts than NOTES.md says, whichever way it faces.
-- That a desk at one of the plan's own posts keeps it and adds none, and that a desk with no post
-  leaves the very posts of the layout without it.
-- That the report and the pictures name the desk for its post alone, and say if it isn't counted.
-- Reading a layout's text, the words and line numbers of a refusal, and which files `--svg` may
-  replace.
-- That the report and the pictures give the plan's own counts, posts, spots and markers, and say
+The rest is tested on examples and on generated rooms, by `stet test --thorough --scripts`. The
+tests check these things:
+
+- The search always finds a plan that passes the check, and its colors are right. Without a desk, it
+  ends with no more posts than a third of the corners, counting the pillars' corners and two more
+  for each pillar.
+- A hall with bays gets no more posts than NOTES.md says, whichever way it faces.
+- A desk at one of the plan's own posts keeps it and adds none, and a desk with no post leaves the
+  very posts of the layout without it.
+- The report and the pictures name the desk for its post alone, and say if it isn't counted.
+- A layout's text is read correctly, and a refusal has the right words and line numbers.
+- `--svg` replaces just the files that it may.
+- The report and the pictures give the plan's own counts, posts, spots and markers, and say
   "minimum" only when there are as many markers as posts.
-- That nobody sees two markers at once. What's proved is the bound itself, and that the markers'
-  views don't meet. A line that squeezes between two corners isn't in a view (see NOTES.md).
-- That the maps and pictures show the pillars, and the plan's views and breaks. On generated rooms,
-  every character of each map, and sampled points of each colored area, are compared with a plain
-  model of sight. The corners of each shape that's drawn are tested exactly.
-- Areas, maps and pictures are worked out in floats, and are approximate. That no floor counts twice
-  toward an area is tested.
+- Nobody sees two markers at once. What's proved is the bound itself, and that the markers' views
+  don't meet. A line that squeezes between two corners isn't in a view (see NOTES.md).
+- The maps and pictures show the pillars, and the plan's views and breaks. On generated rooms, every
+  character of each map, and sampled points of each colored area, are compared with a plain model of
+  sight. The corners of each shape that's drawn are tested exactly.
+- No floor counts twice toward an area. But areas, maps and pictures are worked out in floats, and
+  are approximate.
